@@ -1,0 +1,115 @@
+// The words that the application, the shadow, a driver and the board have in common.
+//
+// The board is a grid of panels, each of which shows one character. A region is a run of panels in
+// one row, and shows a number or a short text.
+
+pub module
+
+// The board's controller can address this many panels, and write max_width of them in one command.
+pub const max_rows = 64
+pub const max_columns = 64
+pub const max_width = 16
+
+pub type Brightness = Int where 0 <= it <= 100
+pub type Row = Int where 0 <= it < max_rows
+pub type Column = Int where 0 <= it < max_columns
+pub type RowCount = Int where 1 <= it <= max_rows
+pub type ColumnCount = Int where 1 <= it <= max_columns
+pub type Width = Int where 1 <= it <= max_width
+
+// Which panels are switched on, counting from the top left.
+pub data Layout { rows: RowCount, columns: ColumnCount }
+
+// A run of panels in one row. Rows and columns count from 0.
+pub data Area { row: Row, column: Column, width: Width }
+
+// How the board is set after a reset.
+pub const default_brightness: Brightness = 100
+pub const default_layout: Layout = Layout { rows: 8, columns: 32 }
+
+pub type Tone = goal | period_end | alarm
+
+// A number is shown at the right of its region, and a text at the left.
+pub type Content = blank | number(Int) | text(Label)
+
+// A text that the panels can show. It's stored inline, so that recording it never allocates.
+pub type Label { padded: Glyphs, size: u8 } where size <= max_width
+
+// The characters for a run of panels, from the left.
+pub type Glyphs = [u8; max_width]
+
+// Why a call was refused. A refused call changes nothing.
+pub type Refusal =
+  | unknown_region
+  | outside_layout
+  | overlap
+  | does_not_fit
+  | unprintable
+  | not_a_number
+
+Refusal is Shown {
+  fn text(self) -> Text {
+    match self {
+      :unknown_region => "that region isn't open"
+      :outside_layout => "a region would be outside the panel layout"
+      :overlap => "that area overlaps an open region"
+      :does_not_fit => "that's too wide for the region"
+      :unprintable => "the panels can only show printable ASCII"
+      :not_a_number => "that region isn't showing a number"
+    }
+  }
+}
+
+pub fn Label.new(text: Str) -> Label fails Refusal {
+  if text.bytes.any(byte => byte is not ' '..='~') { fail :unprintable }
+  if text.size > max_width { fail :does_not_fit }
+
+  var padded: Glyphs = [' '; max_width]
+  padded[..text.size].copy_from(text.bytes)
+  Label { padded, size: u8(text.size) }
+}
+
+Label is Equal
+
+Label is Shown {
+  fn text(self) -> Text { @padded[..@size].utf8_lossy() }
+}
+
+pub fn Layout.contains(self, area: Area) -> Bool {
+  area.row < @rows and area.column + area.width <= @columns
+}
+
+const powers_of_ten: List<Int> = List.filled_by(max_width + 1, n => 10.pow(n))
+
+pub inline fn Content.fits(self, width: Width) -> Bool {
+  match self {
+    :blank => true
+    // A minus sign takes a panel of its own.
+    :number(n) => -powers_of_ten[width - 1] < n < powers_of_ten[width]
+    :text(label) => label.size <= width
+  }
+}
+
+// Returns what each panel of a region shows. The glyphs after the first `width` are spaces.
+pub fn Content.glyphs(self, width: Width) -> Glyphs {
+  require @fits(width)
+
+  match self {
+    :blank => [' '; max_width]
+    :number(n) => number_glyphs(n, width)
+    :text(label) => label.padded
+  }
+}
+
+fn number_glyphs(number: Int, width: Width) -> Glyphs {
+  var glyphs: Glyphs = [' '; max_width], rest = u64(number.abs()), at: Int = width
+  loop {
+    at -= 1
+    glyphs[at] = '0' + u8(rest % 10)
+    rest /= 10
+    if rest == 0 { break }
+  }
+
+  if number < 0 { glyphs[at - 1] = '-' }
+  glyphs
+}
