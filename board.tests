@@ -1,0 +1,46 @@
+import ./display { Content, Label }
+
+fn write_text(row: Row, column: Int, text: Str) -> Command {
+  :write(Area { row, column, width: text.size }, Content.text(Label(text)).glyphs(text.size))
+}
+
+test "a write changes only the panels of its area" {
+  var board = Board()
+  board.execute(:set_layout(Layout { rows: 2, columns: 6 }))
+  board.execute(write_text(1, 0, "abcdef"))
+  board.execute(write_text(1, 2, "XY"))
+  expect board.lines() == ["      ", "abXYef"]
+}
+
+test "a write past the last column doesn't reach the next row" {
+  var board = Board()
+  board.execute(write_text(0, 63, "Sixteen letters!"))
+  board.execute(write_text(63, 63, "Sixteen letters!"))
+  expect board.lines().all(line => line.is_blank())
+}
+
+test "a reset undoes every setting" (commands: List<Command>) {
+  var board = Board()
+  for command in commands { board.execute(command) }
+  board.execute(:reset)
+  expect board == Board { last_cue: board.last_cue, blasts: board.blasts }
+}
+
+test "sending each command twice is the same as sending it once" (commands: List<Command>) {
+  var once = Board(), twice = Board()
+  for command in commands {
+    once.execute(command)
+    twice.execute(command)
+    twice.execute(command)
+    expect once == twice
+  }
+}
+
+test "a cue sounds once, even if it's repeated after a reset" {
+  var board = Board()
+  board.execute(:sound_horn(1, :goal))
+  board.execute(:reset)
+  board.execute(:sound_horn(1, :goal))
+  board.execute(:sound_horn(2, :period_end))
+  expect board.blasts == [:goal, :period_end]
+}
