@@ -38,3 +38,39 @@ test "a new start resets the board, and refuses the old handles" {
   _ = driver.open(area)
   expect driver.content(old_handle) fails Refusal.unknown_region
 }
+
+test "a crashed call may or may not have reached the board" {
+  (kind, brightness) =
+    each((FaultKind.before_command, 100), (FaultKind.wild_writes, 1), (FaultKind.before_reply, 40))
+  var driver = started(SimulatedDriver([Fault { after_calls: 2, kind }]))
+  expect driver.set_brightness(40) fails Crash {}
+  expect driver.board.brightness == brightness
+}
+
+test "a crashed driver stays down until its replacement has loaded" {
+  fault = Fault { after_calls: 2, kind: each(FaultKind.all), loading_polls: 2 }
+  var driver = started(SimulatedDriver([fault]))
+  expect driver.layout() fails Crash {}
+  for _ in 0..2 {
+    expect driver.start() == :loading
+    expect driver.sound_horn(1, :goal) fails Crash {}
+  }
+
+  expect driver.start() == :ready(0)
+  expect driver.board == Board() and driver.faults_left() == 0
+}
+
+test "a driver can crash as it starts" {
+  var driver = SimulatedDriver([Fault { after_calls: 0, kind: each(FaultKind.all) }])
+  expect driver.start() fails Crash {}
+  expect driver.start() == :ready(0)
+}
+
+test "random faults come in every kind, both close together and far apart" {
+  faults = random_faults(1, 100, 1000)
+  expect faults.size == 100 and faults.all(fault => fault.after_calls <= 1000)
+  expect FaultKind.all.all(kind => faults.any(fault => fault.kind == kind))
+  expect faults.count(fault => fault.after_calls <= 8) >= 10
+  expect faults.count(fault => fault.after_calls > 500) >= 10
+  expect random_faults(1, 3, 0).all(fault => fault.after_calls == 0)
+}
