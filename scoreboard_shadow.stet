@@ -1,3 +1,241 @@
 // Hides a scoreboard driver's crashes from the application that keeps score.
+//
+// A Shadow writes each change to its record first, and then passes it to the driver. So the record
+// is always what the application believes, and a call that a crash interrupts is already in it. The
+// shadow never retries such a call. The replacement resets the board and is told the record, so it
+// doesn't matter how far the call got.
+//
+// There's no thread. While the driver is down, each call does a few steps of the recovery.
 
 pub module
+
+import hint
+import ./configuration { Configuration }
+import ./display
+import ./driver { Crash, Driver }
+
+pub type Area = display.Area
+pub type Brightness = display.Brightness
+pub type Content = display.Content
+pub type Layout = display.Layout
+pub type Refusal = display.Refusal
+
+// The application's handle for an open region. It outlives any number of drivers. Use it only with
+// the Shadow that it came from.
+pub type Region = configuration.Region
+
+pub type Phase =
+  | starting   // There's no driver yet. Changes go only to the record.
+  | replaying  // A driver is working through the queue. Changes join the end of it.
+  | healthy    // Calls pass straight through.
+
+// How many queued calls the driver is given during one call of the application's. That call may add
+// one to the queue, so with fewer than two, a busy application could keep it from ever emptying.
+pub type Pace = Int where it >= 2
+
+// A call that the record has accepted. It names a region by its slot in the record, since the
+// driver may not have opened it yet.
+type Change =
+  | set_brightness(Brightness)
+  | set_layout(Layout)
+  | open(Size, Area)
+  | close(Size)
+  | show(Size, Content)
+  | add(Size, Int)
+
+pub type Shadow<D: Driver> {
+  pub readonly driver: D,
+  pub readonly phase: Phase = :starting,
+  pub readonly crash_count: Int = 0,
+  pace: Pace,
+  record: Configuration = Configuration(),
+  // The current driver's handle for each slot of the record. It changes as the queue drains, so a
+  // queued change finds the region that had the slot when the change was made.
+  handles: List<D.Handle?> = [],
+  // The replay of the record, and then the changes that were made since the replay began.
+  queue: Deque<Change> = Deque(),
+}
+
+// Takes a driver that hasn't been started, and begins to start it, just as it would a replacement.
+pub fn Shadow.new(take driver: D, pace: Pace = 8) -> Shadow<D> {
+  var shadow = Shadow { driver, pace }
+  shadow.continue_recovery()
+  shadow
+}
+
+pub fn Shadow.set_brightness(edit self, level: Brightness) {
+  @record.brightness = level
+  @pass_on(:set_brightness(level))
+}
+
+// Refuses a layout that would leave out any part of an open region.
+pub fn Shadow.set_layout(edit self, layout: Layout) fails Refusal {
+  @record.set_layout(layout)
+  @pass_on(:set_layout(layout))
+}
+
+// Opens a blank region. It has to be inside the layout, and can't overlap another.
+pub fn Shadow.open(edit self, area: Area) -> Region fails Refusal {
+  region = @record.open(area)
+  @pass_on(:open(region.slot, area))
+  region
+}
+
+// Blanks a region, and frees its panels. Its handle is refused from then on.
+pub fn Shadow.close(edit self, region: Region) fails Refusal {
+  _ = @record.close(region)
+  @pass_on(:close(region.slot))
+}
+
+pub fn Shadow.show(edit self, region: Region, content: Content) fails Refusal {
+  _ = @record.show(region, content)
+  @pass_on(:show(region.slot, content))
+}
+
+pub fn Shadow.show_text(edit self, region: Region, text: Str) fails Refusal {
+  @show(region, :text(display.Label(text)))
+}
+
+// Adds to the number that a region shows, and returns the total. The points may be negative.
+pub fn Shadow.add(edit self, region: Region, points: Int) -> Int fails Refusal {
+  (total, _) = @record.add(region, points)
+  @pass_on(:add(region.slot, points))
+  total
+}
+
+pub fn Shadow.brightness(edit self) -> Brightness {
+  if @phase is not :healthy {
+    @continue_recovery()
+  } else {
+    { return @driver.brightness() } catch Crash {} { @lose_driver() }
+  }
+
+  @record.brightness
+}
+
+pub fn Shadow.layout(edit self) -> Layout {
+  if @phase is not :healthy {
+    @continue_recovery()
+  } else {
+    { return @driver.layout() } catch Crash {} { @lose_driver() }
+  }
+
+  @record.layout
+}
+
+pub fn Shadow.content(edit self, region: Region) -> Content fails Refusal {
+  recorded = @record.content(region)
+  if @phase is not :healthy {
+    @continue_recovery()
+  } else {
+    {
+      return @driver.content(@handle(region.slot))
+    } catch problem {
+      match problem {
+        Crash {} => @lose_driver()
+        Refusal(refusal) => wrongly_refused(refusal)
+      }
+    }
+  }
+
+  recorded
+}
+
+// Call this when the application is idle. It does a few steps of a recovery, or else checks that
+// the driver is still there. It returns true if the driver is running and the board is up to date.
+pub fn Shadow.poll(edit self) -> Bool {
+  _ = @brightness()
+  @phase is :healthy
+}
+
+pub fn Shadow.region_count(self) -> Int { @record.region_count() }
+
+// Returns how many calls are waiting for a driver.
+pub fn Shadow.queue_size(self) -> Int { @queue.size }
+
+inline fn Shadow.pass_on(edit self, change: Change) {
+  if @phase is :healthy {
+    @deliver(change) catch Crash {} { @lose_driver() }
+  } else {
+    @defer(change)
+  }
+}
+
+fn Shadow.defer(edit self, change: Change) {
+  hint.no_inline()
+
+  // A replay that hasn't begun will find this change in the record, unless it's superseded first.
+  if @phase is :replaying { @queue.push_back(change) }
+  @continue_recovery()
+}
+
+inline fn Shadow.deliver(edit self, change: Change) fails Crash {
+  match change {
+    :set_brightness(level) => @driver.set_brightness(level)
+    :set_layout(layout) => @driver.set_layout(layout)
+    :open(slot, area) => {
+      handle = @driver.open(area)
+      if slot >= @handles.size { @handles.grow_to(slot + 1, none) }
+      @handles[slot] = handle
+    }
+    :close(slot) => {
+      @driver.close(@handle(slot))
+      @handles[slot] = none
+    }
+    :show(slot, content) => @driver.show(@handle(slot), content)
+    :add(slot, points) => _ = @driver.add(@handle(slot), points)
+  } catch Refusal(refusal) {
+    wrongly_refused(refusal)
+  }
+}
+
+inline fn Shadow.handle(self, slot: Size) -> D.Handle {
+  @handles[slot] else panic("a region is opened in the driver before it's used there")
+}
+
+// The application has already been told that the call succeeded, and a replacement would refuse it
+// too, so there's no way to recover.
+fn wrongly_refused(refusal: Refusal) -> never {
+  panic("the driver refused a call that the board's rules allow: {refusal}")
+}
+
+// Forgets what was meant for the driver that crashed. The record has the effect of all of it.
+fn Shadow.lose_driver(edit self) {
+  hint.no_inline()
+  @phase = :starting
+  @crash_count += 1
+  @handles.clear()
+  @queue.clear()
+}
+
+fn Shadow.continue_recovery(edit self) {
+  hint.no_inline()
+  {
+    if @phase is :starting { @start_driver() }
+    if @phase is :replaying { @drain_queue() }
+  } catch Crash {} {
+    @lose_driver()
+  }
+}
+
+// If the new driver is ready, queues the calls that will bring it up to the record.
+fn Shadow.start_driver(edit self) fails Crash {
+  if @driver.start() is :loading { return }
+
+  // The layout has to come before the regions, which may not fit the default one.
+  @queue.push_back(:set_layout(@record.layout))
+  @queue.push_back(:set_brightness(@record.brightness))
+  for slot, occupant in @record.slots {
+    region = occupant else continue
+    @queue.push_back(:open(slot, region.area))
+    if region.content is not :blank { @queue.push_back(:show(slot, region.content)) }
+  }
+
+  @phase = :replaying
+}
+
+fn Shadow.drain_queue(edit self) fails Crash {
+  for _ in 0..@pace { @deliver(@queue.pop_front() else break) }
+
+  if @queue.is_empty() { @phase = :healthy }
+}
