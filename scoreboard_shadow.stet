@@ -5,6 +5,9 @@
 // shadow never retries such a call. The replacement resets the board and is told the record, so it
 // doesn't matter how far the call got.
 //
+// A horn blast isn't a setting, and no reset undoes it. So it stays queued until a driver confirms
+// it, and is sent with the same cue each time, which the board sounds only once.
+//
 // There's no thread. While the driver is down, each call does a few steps of the recovery.
 
 pub module
@@ -19,6 +22,7 @@ pub type Brightness = display.Brightness
 pub type Content = display.Content
 pub type Layout = display.Layout
 pub type Refusal = display.Refusal
+pub type Tone = display.Tone
 
 // The application's handle for an open region. It outlives any number of drivers. Use it only with
 // the Shadow that it came from.
@@ -54,6 +58,10 @@ pub type Shadow<D: Driver> {
   handles: List<D.Handle?> = [],
   // The replay of the record, and then the changes that were made since the replay began.
   queue: Deque<Change> = Deque(),
+  // The blasts that no driver has confirmed, oldest first. Only the first can have been sounded.
+  blasts: Deque<Tone> = Deque(),
+  // The cue of the last blast that was confirmed. It's none until the first driver has started.
+  confirmed_cue: Int? = none,
 }
 
 // Takes a driver that hasn't been started, and begins to start it, just as it would a replacement.
@@ -101,6 +109,20 @@ pub fn Shadow.add(edit self, region: Region, points: Int) -> Int fails Refusal {
   (total, _) = @record.add(region, points)
   @pass_on(:add(region.slot, points))
   total
+}
+
+// During a recovery, the blast waits until the board is up to date, so that the crowd never hears
+// of a goal that it can't see.
+pub fn Shadow.sound_horn(edit self, tone: Tone) {
+  if @phase is :healthy {
+    @deliver_blast(tone) catch Crash {} {
+      @lose_driver()
+      @blasts.push_back(tone)
+    }
+  } else {
+    @blasts.push_back(tone)
+    @continue_recovery()
+  }
 }
 
 pub fn Shadow.brightness(edit self) -> Brightness {
@@ -151,7 +173,7 @@ pub fn Shadow.poll(edit self) -> Bool {
 pub fn Shadow.region_count(self) -> Int { @record.region_count() }
 
 // Returns how many calls are waiting for a driver.
-pub fn Shadow.queue_size(self) -> Int { @queue.size }
+pub fn Shadow.queue_size(self) -> Int { @queue.size + @blasts.size }
 
 inline fn Shadow.pass_on(edit self, change: Change) {
   if @phase is :healthy {
@@ -189,6 +211,12 @@ inline fn Shadow.deliver(edit self, change: Change) fails Crash {
   }
 }
 
+fn Shadow.deliver_blast(edit self, tone: Tone) fails Crash {
+  cue = (@confirmed_cue else panic("a driver that's running has been started")) + 1
+  @driver.sound_horn(cue, tone)
+  @confirmed_cue = cue
+}
+
 inline fn Shadow.handle(self, slot: Size) -> D.Handle {
   @handles[slot] else panic("a region is opened in the driver before it's used there")
 }
@@ -199,7 +227,7 @@ fn wrongly_refused(refusal: Refusal) -> never {
   panic("the driver refused a call that the board's rules allow: {refusal}")
 }
 
-// Forgets what was meant for the driver that crashed. The record has the effect of all of it.
+// Forgets the changes that were meant for the crashed driver, since the record has their effect.
 fn Shadow.lose_driver(edit self) {
   hint.no_inline()
   @phase = :starting
@@ -220,7 +248,11 @@ fn Shadow.continue_recovery(edit self) {
 
 // If the new driver is ready, queues the calls that will bring it up to the record.
 fn Shadow.start_driver(edit self) fails Crash {
-  if @driver.start() is :loading { return }
+  :ready(last_cue) = @driver.start() else return
+
+  // The board may have been used before this Shadow was made. After the first start, the board's
+  // cue may be that of an unconfirmed blast, and counting on from there would sound it twice.
+  if @confirmed_cue is none { @confirmed_cue = last_cue }
 
   // The layout has to come before the regions, which may not fit the default one.
   @queue.push_back(:set_layout(@record.layout))
@@ -235,7 +267,17 @@ fn Shadow.start_driver(edit self) fails Crash {
 }
 
 fn Shadow.drain_queue(edit self) fails Crash {
-  for _ in 0..@pace { @deliver(@queue.pop_front() else break) }
+  for _ in 0..@pace {
+    if @queue.pop_front() is some(change) {
+      @deliver(change)
+    } else {
+      @deliver_blast(@blasts.first() else break)
+      @blasts.pop_front()
+    }
+  }
 
-  if @queue.is_empty() { @phase = :healthy }
+  if @queue_size() == 0 {
+    @phase = :healthy
+    @blasts.shrink_to_fit()  // A long outage may have piled up any number.
+  }
 }

@@ -101,3 +101,33 @@ test "recovery ends even if the application never pauses" {
   expect shadow.crash_count == 1 and shadow.phase == :healthy
   expect shadow.driver.board.lines() == ["HOME  10"]
 }
+
+test "an interrupted blast sounds once, wherever the replacement dies" {
+  second = Fault { after_calls: each(0..=9), kind: each(FaultKind.all) }
+  var (shadow, _, _) = new_match([first_fault(each(FaultKind.all), loading_polls: 1), second])
+  shadow.sound_horn(:goal)
+  shadow.sound_horn(:goal)
+  shadow.sound_horn(:period_end)
+  finish_recovery(edit shadow)
+  expect shadow.crash_count == 2
+  expect shadow.driver.board.blasts == [:goal, :goal, :period_end]
+}
+
+test "a queued blast doesn't sound before its goal is on the board" {
+  var (shadow, _, score) = new_match([first_fault(:before_command)])
+  expect not shadow.poll() and not shadow.poll()
+  _ = shadow.add(score, 1)
+  shadow.sound_horn(:goal)
+  while shadow.driver.board.blasts.is_empty() { _ = shadow.poll() }
+  expect shadow.driver.board.lines() == ["HOME   1"]
+}
+
+test "no blast is lost on a board that an earlier shadow has used" {
+  var (earlier, _, _) = new_match([])
+  earlier.sound_horn(:alarm)
+  faults = [Fault { after_calls: each(0..=startup_calls), kind: each(FaultKind.all) }]
+  var shadow = Shadow(SimulatedDriver(faults.list(), earlier.driver.board))
+  shadow.sound_horn(:goal)
+  finish_recovery(edit shadow)
+  expect shadow.driver.board.blasts == [:alarm, :goal]
+}
