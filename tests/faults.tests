@@ -1,0 +1,158 @@
+// Runs the same calls with faults, without faults and on the plain model, and compares the three.
+
+import random
+import scoreboard_shadow { Area, Layout, Pace, Refusal, Region, Shadow, Tone }
+import ../simulation { Fault, FaultKind, SimulatedDriver }
+import ./model { Answer, Call, Model }
+
+// It keeps every handle that it's given, even after closing the region.
+type Application { shadow: Shadow<SimulatedDriver>, regions: List<Region> = [] }
+
+fn Application.answer(edit self, call: Call) -> Answer {
+  @make(call) catch refusal { :refused(refusal) }
+}
+
+fn Application.make(edit self, call: Call) -> Answer fails Refusal {
+  match call {
+    :set_brightness(level) => @shadow.set_brightness(level)
+    :set_layout(layout) => @shadow.set_layout(layout)
+    :open(area) => @regions.push(@shadow.open(area))
+    :close(pick) => if @region(pick) is some(region) { @shadow.close(region) }
+    :clear(pick) => if @region(pick) is some(region) { @shadow.show(region, :blank) }
+    :show_number(pick, n) => if @region(pick) is some(region) { @shadow.show(region, :number(n)) }
+    :show_text(pick, text) => if @region(pick) is some(region) { @shadow.show_text(region, text) }
+    :add(pick, n) => if @region(pick) is some(region) { return :number(@shadow.add(region, n)) }
+    :sound_horn(tone) => @shadow.sound_horn(tone)
+    :brightness => return :number(@shadow.brightness())
+    :layout => return :layout(@shadow.layout())
+    :content(pick) => if @region(pick) is some(region) {
+      return match @shadow.content(region) {
+        :blank => :blank
+        :number(n) => :number(n)
+        :text(label) => :text("{label}")
+      }
+    }
+    :poll => _ = @shadow.poll()
+  }
+
+  :done
+}
+
+fn Application.region(self, pick: model.Pick) -> Region? {
+  @regions[try model.picked(pick, @regions.size)]
+}
+
+// Returns how many crashes there were.
+fn expect_faults_hidden(calls: [Call], faults: List<Fault>, pace: Pace) -> Int {
+  var faulty = Application { shadow: Shadow(SimulatedDriver(faults), pace) }
+  var faultless = Application { shadow: Shadow(SimulatedDriver()) }
+  var plain = Model(), most_regions = 0, was_healthy = false
+  for call in calls {
+    answer = plain.answer(call)
+    expect faultless.answer(call) == answer
+    expect faulty.answer(call) == answer
+    expect faulty.regions.last() == faultless.regions.last()
+    expect faulty.shadow.region_count() == plain.region_count()
+
+    // The crowd has heard no blast too many, and the queue has at most a replay and the blasts.
+    heard = faulty.shadow.driver.board.blasts
+    expect heard.size <= plain.blasts.size and heard == plain.blasts[..heard.size]
+    most_regions = max(most_regions, plain.region_count())
+    unconfirmed_blasts = plain.blasts.size - heard.size + 1
+    expect faulty.shadow.queue_size() <= 2 + 2 * most_regions + unconfirmed_blasts
+
+    is_healthy = faulty.shadow.phase == :healthy
+    if is_healthy and not was_healthy {
+      expect faulty.shadow.driver.board == faultless.shadow.driver.board
+    }
+
+    was_healthy = is_healthy
+  }
+
+  while not faulty.shadow.poll() {}
+  board = faulty.shadow.driver.board
+  expect board == faultless.shadow.driver.board
+  expect board.lines() == plain.lines()
+  expect board.brightness == plain.brightness and board.blasts == plain.blasts
+  expect faulty.shadow.crash_count == faults.size - faulty.shadow.driver.faults_left()
+  faulty.shadow.crash_count
+}
+
+// It has every kind of call, a layout that only suits the regions that follow it, and a slot and an
+// area that change hands.
+const short_match: List<Call> = [
+  :open(Area { row: 7, column: 0, width: 4 }),
+  :show_text(0, "HOME"),
+  :set_brightness(40),
+  :close(0),
+  :set_layout(Layout { rows: 1, columns: 40 }),
+  :open(Area { row: 0, column: 37, width: 3 }),
+  :show_number(0, 9),
+  :add(0, 1),
+  :sound_horn(:goal),
+  :add(1, 1),
+  :content(0),
+  :open(Area { row: 0, column: 0, width: 2 }),
+  :brightness,
+  :sound_horn(:period_end),
+  :clear(0),
+  :layout,
+  :add(1, 2),
+]
+
+test "every pair of faults in a short match is hidden" {
+  set_time_limit(120s)
+  (first_kind, second_kind) = (each(FaultKind.all), each(FaultKind.all))
+  loading_polls = each(0, 3)
+  for first in 0..short_match.size + 3 {
+    for second in 0..short_match.size + 3 {
+      faults = [
+        Fault { after_calls: first, kind: first_kind, loading_polls },
+        Fault { after_calls: second, kind: second_kind },
+      ]
+
+      expect expect_faults_hidden(short_match, faults.list(), 2) >= 1
+    }
+  }
+}
+
+type Few = Int where 0 <= it <= 12
+
+test "any calls are answered alike" (calls: List<Call>, gaps: List<(Few, FaultKind, Few)>) {
+  faults =
+    gaps.map(((after_calls, kind, polls)) => Fault { after_calls, kind, loading_polls: polls })
+  _ = expect_faults_hidden(calls, faults, 2)
+}
+
+// Generated calls are mostly refused, so these are drawn to keep many regions open and busy.
+fn random_call(edit rng: random.Rng, rows: Int, columns: Int) -> Call {
+  pick = rng.below(if rng.chance(0.9) { 6 } else { 1000 })
+  match rng.below(20) {
+    0 => :set_brightness(rng.between(0, 100))
+    1 => :set_layout(Layout { rows: rng.between(1, rows), columns: rng.between(1, columns) })
+    2 => :set_layout(Layout { rows, columns })
+    3..=5 => {
+      width = rng.between(1, if rng.chance(0.8) { 3 } else { 16 })
+      :open(Area { row: rng.below(rows), column: rng.below(columns), width })
+    }
+    6..=7 => :close(pick)
+    8 => :clear(pick)
+    9..=10 => :show_number(pick, rng.between(-20, 120))
+    11 => :show_text(pick, "HOME SIDE"[..rng.below(5)])
+    12..=14 => :add(pick, rng.between(-3, 7))
+    15 => :sound_horn(Tone.all[rng.below(Tone.all.size)])
+    16 => :brightness
+    17 => :layout
+    18 => :content(pick)
+    else => :poll
+  }
+}
+
+test "a long, busy match is answered alike" (seed: Int) {
+  set_time_limit(120s)
+  var rng = random.new(seed)
+  (rows, columns) = if rng.chance(0.5) { (2, 12) } else { (64, 64) }
+  calls = List.filled_by(600, _ => random_call(edit rng, rows, columns))
+  faults = simulation.random_faults(seed, 40, max_gap: rng.between(5, 150))
+  expect expect_faults_hidden(calls, faults, rng.between(2, 10)) >= 1
+}
