@@ -1,0 +1,11 @@
+#!/bin/sh
+# Runs ten million calls, with thousands of crashes, through an optimized build. The benchmark fails
+# if any run's answers or final board differ from the bare driver's.
+set -e
+folder=$(mktemp -d)
+trap 'rm -r "$folder"' EXIT
+stet build bench/main.stet -o "$folder/bench"
+"$folder/bench" > "$folder/report"
+cat "$folder/report"
+grep -q ' 10000 crashes' "$folder/report"
+grep -q ' 2000 crashes' "$folder/report"
