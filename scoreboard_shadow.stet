@@ -12,7 +12,6 @@
 
 pub module
 
-import hint
 import ./configuration { Configuration }
 import ./display
 import ./driver { Crash, Driver }
@@ -95,7 +94,7 @@ pub fn Shadow.close(edit self, region: Region) fails Refusal {
   @pass_on(:close(region.slot))
 }
 
-pub fn Shadow.show(edit self, region: Region, content: Content) fails Refusal {
+pub inline fn Shadow.show(edit self, region: Region, content: Content) fails Refusal {
   _ = @record.show(region, content)
   @pass_on(:show(region.slot, content))
 }
@@ -105,7 +104,7 @@ pub fn Shadow.show_text(edit self, region: Region, text: Str) fails Refusal {
 }
 
 // Adds to the number that a region shows, and returns the total. The points may be negative.
-pub fn Shadow.add(edit self, region: Region, points: Int) -> Int fails Refusal {
+pub inline fn Shadow.add(edit self, region: Region, points: Int) -> Int fails Refusal {
   (total, _) = @record.add(region, points)
   @pass_on(:add(region.slot, points))
   total
@@ -145,7 +144,7 @@ pub fn Shadow.layout(edit self) -> Layout {
   @record.layout
 }
 
-pub fn Shadow.content(edit self, region: Region) -> Content fails Refusal {
+pub inline fn Shadow.content(edit self, region: Region) -> Content fails Refusal {
   recorded = @record.content(region)
   if @phase is not :healthy {
     @continue_recovery()
@@ -184,8 +183,6 @@ inline fn Shadow.pass_on(edit self, change: Change) {
 }
 
 fn Shadow.defer(edit self, change: Change) {
-  hint.no_inline()
-
   // A replay that hasn't begun will find this change in the record, unless it's superseded first.
   if @phase is :replaying { @queue.push_back(change) }
   @continue_recovery()
@@ -229,7 +226,6 @@ fn wrongly_refused(refusal: Refusal) -> never {
 
 // Forgets the changes that were meant for the crashed driver, since the record has their effect.
 fn Shadow.lose_driver(edit self) {
-  hint.no_inline()
   @phase = :starting
   @crash_count += 1
   @handles.clear()
@@ -237,7 +233,6 @@ fn Shadow.lose_driver(edit self) {
 }
 
 fn Shadow.continue_recovery(edit self) {
-  hint.no_inline()
   {
     if @phase is :starting { @start_driver() }
     if @phase is :replaying { @drain_queue() }

@@ -2,7 +2,6 @@
 
 pub module
 
-import hint
 import random
 import ./board { Board }
 import ./configuration { Configuration, Region }
@@ -152,7 +151,6 @@ inline fn SimulatedDriver.reply<T: Plain>(self, answer: T) -> T fails Crash {
 
 // Stops the driver. If this returns, the call goes on to the board, and fails when it would reply.
 fn SimulatedDriver.suffer_next_fault(edit self) fails Crash {
-  hint.no_inline()
   fault = @faults.pop_front() else return
   @is_running = false
   @loading_polls_left = fault.loading_polls
