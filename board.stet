@@ -36,6 +36,13 @@ const blank_panels: Panels = [' '; display.max_rows * row_size]
 pub fn Board.new() -> Board { Board {} }
 
 pub inline fn Board.execute(edit self, command: Command) {
+  // Only a new cue sounds the horn, and it always does.
+  claim if command is :sound_horn(cue, tone) and cue > old @last_cue {
+    @blasts == old @blasts + [tone] and @last_cue == cue
+  } else {
+    @blasts == old @blasts and @last_cue == old @last_cue
+  }
+
   match command {
     // A reset leaves the cue alone, or a blast that was repeated after one would sound again.
     :reset => {
