@@ -62,6 +62,14 @@ pub type Shadow<D: Driver> {
   // The cue of the last blast that was confirmed. It's none until the first driver has started.
   confirmed_cue: Int? = none,
 }
+  // Only the application's own changes touch the record. No crash, replay or query does.
+  claim every method except [set_brightness, set_layout, open, close, show, show_text, add] {
+    identical(@record, old @record)
+  }
+  // A refused call changes nothing, and doesn't reach the driver.
+  claim every pub method {
+    if fails { identical(self, old self) }
+  }
 
 // Takes a driver that hasn't been started, and begins to start it, just as it would a replacement.
 pub fn Shadow.new(take driver: D, pace: Pace = 8) -> Shadow<D> {
@@ -105,6 +113,11 @@ pub fn Shadow.show_text(edit self, region: Region, text: Str) fails Refusal {
 
 // Adds to the number that a region shows, and returns the total. The points may be negative.
 pub inline fn Shadow.add(edit self, region: Region, points: Int) -> Int fails Refusal {
+  // The record counts the points once, whatever becomes of the driver.
+  claim if succeeds {
+    @record.shows(region, :number(result)) and (old @record).shows(region, :number(result - points))
+  }
+
   (total, _) = @record.add(region, points)
   @pass_on(:add(region.slot, points))
   total
