@@ -1,0 +1,90 @@
+// Puts the shadow in front of a driver that a user might write, to see just what it's sent.
+
+import scoreboard_shadow { Area, Brightness, Content, Layout, Refusal, Shadow, Tone }
+import sim
+import tasks
+import ../driver { Crash, Driver, Startup }
+
+// It lists its calls, crashes on the one at crash_at, and names a region by the call that opened
+// it. Its answers are fixed, so that a test can tell them from the record's.
+type Spy { calls: List<Text> = [], crash_at: Int? = none, refuses_layouts: Bool = false }
+
+fn Spy.note(edit self, call: Str) fails Crash {
+  @calls.push(call)
+  if @crash_at == @calls.size { fail Crash {} }
+}
+
+Spy is Driver {
+  Handle = Int
+
+  fn start(edit self) -> Startup fails Crash {
+    @note("start")
+    :ready(0)
+  }
+
+  fn set_brightness(edit self, level: Brightness) fails Crash { @note("brightness {level}") }
+
+  fn set_layout(edit self, layout: Layout) fails Crash | Refusal {
+    if @refuses_layouts { fail Refusal.outside_layout }
+    @note("layout {layout.rows}x{layout.columns}")
+  }
+
+  fn open(edit self, area: Area) -> Int fails Crash | Refusal {
+    @note("open row {area.row}")
+    @calls.size
+  }
+
+  fn close(edit self, handle: Int) fails Crash | Refusal { @note("close #{handle}") }
+
+  fn show(edit self, handle: Int, content: Content) fails Crash | Refusal {
+    @note("show #{handle} {content}")
+  }
+
+  fn add(edit self, handle: Int, points: Int) -> Int fails Crash | Refusal {
+    @note("add #{handle} {points}")
+    0
+  }
+
+  fn sound_horn(edit self, cue: Int, tone: Tone) fails Crash { @note("horn {cue} {tone}") }
+  fn brightness(edit self) -> Brightness fails Crash { 77 }
+  fn layout(edit self) -> Layout fails Crash { Layout { rows: 7, columns: 7 } }
+  fn content(edit self, _handle: Int) -> Content fails Crash | Refusal { :number(77) }
+}
+
+test "a healthy driver is asked each query" {
+  var shadow = Shadow(Spy {})
+  region = shadow.open(Area { row: 0, column: 0, width: 2 })
+  expect shadow.brightness() == 77 and shadow.layout().rows == 7
+  expect shadow.content(region) == :number(77)
+}
+
+test "a replacement is sent only the live state, and then the new work" {
+  var shadow = Shadow(Spy { crash_at: 10 }, pace: 2)
+  shadow.set_brightness(10)
+  shadow.set_brightness(20)
+  shadow.close(shadow.open(Area { row: 0, column: 0, width: 2 }))
+  score = shadow.open(Area { row: 1, column: 0, width: 2 })
+  shadow.show(score, :number(5))
+  shadow.sound_horn(:goal)
+  expect shadow.driver.calls[8..] == ["show #8 number(5)", "horn 1 goal"]
+
+  expect not shadow.poll()
+  expect shadow.add(score, 1) == 6
+  while not shadow.poll() {}
+  expect shadow.driver.calls[10..] == [
+    "start",
+    "layout 8x32",
+    "brightness 20",
+    "open row 1",
+    "show #14 number(5)",
+    "add #14 1",
+    "horn 1 goal",
+  ]
+}
+
+test "a driver that refuses a valid call causes a panic, and isn't restarted forever" {
+  sim.allow_panics(1)
+  expect tasks.isolated(
+    () => Shadow(Spy { refuses_layouts: true }).crash_count
+  ) fails tasks.StopReport { .. }
+}
