@@ -75,6 +75,16 @@ Label is Shown {
   fn text(self) -> Text { @padded[..@size].utf8_lossy() }
 }
 
+Content is Shown {
+  fn text(self) -> Text {
+    match self {
+      :blank => ""
+      :number(n) => "{n}"
+      :text(label) => "{label}"
+    }
+  }
+}
+
 pub fn Layout.contains(self, area: Area) -> Bool {
   area.row < @rows and area.column + area.width <= @columns
 }

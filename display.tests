@@ -33,3 +33,7 @@ test "a label refuses what the panels can't show" {
   expect Label("Seventeen letters") fails :does_not_fit
   expect Label(each("Köln", "a\nb", "\u{7f}")) fails :unprintable
 }
+
+test "content prints without its padding" {
+  expect "{Content.blank}|{Content.number(-3)}|{Content.text(Label("HOME"))}" == "|-3|HOME"
+}

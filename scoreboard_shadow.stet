@@ -19,6 +19,7 @@ import ./driver { Crash, Driver }
 pub type Area = display.Area
 pub type Brightness = display.Brightness
 pub type Content = display.Content
+pub type Label = display.Label
 pub type Layout = display.Layout
 pub type Refusal = display.Refusal
 pub type Tone = display.Tone
@@ -108,7 +109,7 @@ pub inline fn Shadow.show(edit self, region: Region, content: Content) fails Ref
 }
 
 pub fn Shadow.show_text(edit self, region: Region, text: Str) fails Refusal {
-  @show(region, :text(display.Label(text)))
+  @show(region, :text(Label(text)))
 }
 
 // Adds to the number that a region shows, and returns the total. The points may be negative.

@@ -2,9 +2,8 @@
 // whose driver keeps crashing. It prints the times, and fails if the answers or the boards differ.
 
 import random
-import scoreboard_shadow { Area, Content, Layout, Region, Shadow }
+import scoreboard_shadow { Area, Content, Label, Layout, Region, Shadow }
 import ../board { Board }
-import ../display { Label }
 import ../driver { Driver }
 import ../simulation { DriverHandle, Fault, SimulatedDriver }
 

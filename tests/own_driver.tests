@@ -66,7 +66,7 @@ test "a replacement is sent only the live state, and then the new work" {
   score = shadow.open(Area { row: 1, column: 0, width: 2 })
   shadow.show(score, :number(5))
   shadow.sound_horn(:goal)
-  expect shadow.driver.calls[8..] == ["show #8 number(5)", "horn 1 goal"]
+  expect shadow.driver.calls[8..] == ["show #8 5", "horn 1 goal"]
 
   expect not shadow.poll()
   expect shadow.add(score, 1) == 6
@@ -76,7 +76,7 @@ test "a replacement is sent only the live state, and then the new work" {
     "layout 8x32",
     "brightness 20",
     "open row 1",
-    "show #14 number(5)",
+    "show #14 5",
     "add #14 1",
     "horn 1 goal",
   ]
