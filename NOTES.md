@@ -17,5 +17,16 @@
    many replacements die.
 4. A handle works until the application closes it, and never reaches another region.
 5. Sending the board a command twice is the same as sending it once.
-6. The shadow's memory follows what's live on the board, and not the number of calls or crashes.
+6. The shadow's memory follows the open regions and the blasts that are still owed, and not the
+   number of calls or crashes.
 7. A refused call changes nothing.
+
+## Other rules
+- Numbers may be negative, and the minus sign takes a panel.
+- A blank region isn't a zero, so `add` refuses it until it has been shown a number.
+- A brightness, layout or area that's outside its type's range is the caller's bug, and panics where
+  it's made. It isn't a `Refusal`.
+- A refused call never reaches the driver, and doesn't advance a recovery.
+- A new Shadow resets the board, and can be used before its first driver has started.
+- A blast that's queued during a recovery sounds only once the rest of the board is up to date.
+- A fault may garble anything that can be set, but never sounds the horn by itself.
