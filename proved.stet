@@ -21,6 +21,7 @@ pub fn blasts_from_repeat(edit board: Board, cue: Int, tone: Tone, between: [Com
 
   board.execute(:sound_horn(cue, tone))
   for command in between {
+    // No command lowers the board's cue, not even a reset.
     invariant board.last_cue >= cue
 
     board.execute(command)
@@ -43,8 +44,6 @@ pub fn edit_others(edit record: Configuration, kept: Region, content: Content, e
   claim if (old record).shows(kept, content) { record.shows(kept, content) }
 
   for change in edits {
-    invariant if (old record).shows(kept, content) { record.shows(kept, content) }
-
     if change is :close(named) | :show(named, _) | :add(named, _) and named == kept { continue }
     apply(edit record, change)
   }
@@ -55,11 +54,7 @@ pub fn close_then_edit(edit record: Configuration, closed: Region, edits: [Edit]
   claim if succeeds { record.has_expired(closed) }
 
   _ = record.close(closed)
-  for change in edits {
-    invariant record.has_expired(closed)
-
-    apply(edit record, change)
-  }
+  for change in edits { apply(edit record, change) }
 }
 
 fn apply(edit record: Configuration, change: Edit) {
