@@ -9,3 +9,9 @@ stet build bench/main.stet -o "$folder/bench"
 cat "$folder/report"
 grep -q ' 10000 crashes' "$folder/report"
 grep -q ' 2000 crashes' "$folder/report"
+
+# A tenth of a season. The digest is that of the first, untuned version of the package.
+stet build bench/season.stet -o "$folder/season"
+"$folder/season" 20000000 > "$folder/report"
+cat "$folder/report"
+grep -qx '2000 crashes, 2189 blasts, answers 0fa41d6994a2ee59' "$folder/report"
