@@ -1,0 +1,46 @@
+// The board as it was before it was tuned. It draws each write as it comes.
+
+import ../../board { Command }
+import ../../display { Brightness, Layout, Row, Tone }
+
+pub type Board {
+  pub readonly brightness: Brightness = display.default_brightness,
+  pub readonly layout: Layout = display.default_layout,
+  panels: Panels = blank_panels,
+  pub readonly last_cue: Int = 0,
+  pub readonly blasts: List<Tone> = [],
+}
+
+Board is Equal
+
+const row_size = display.max_columns + display.max_width
+
+type Panels = [u8; display.max_rows * row_size]
+
+const blank_panels: Panels = [' '; display.max_rows * row_size]
+
+pub fn Board.new() -> Board { Board {} }
+
+pub fn Board.execute(edit self, command: Command) {
+  match command {
+    :reset => {
+      @brightness = display.default_brightness
+      @layout = display.default_layout
+      @panels = blank_panels
+    }
+    :set_brightness(level) => @brightness = level
+    :set_layout(layout) => @layout = layout
+    :write(area, glyphs) => {
+      start = area.row * row_size + area.column
+      @panels[start..start + area.width].copy_from(glyphs[..area.width])
+    }
+    :sound_horn(cue, tone) => if cue > @last_cue {
+      @last_cue = cue
+      @blasts.push(tone)
+    }
+  }
+}
+
+pub fn Board.lines(self) -> List<Text> { List.filled_by(@layout.rows, row => @line(row)) }
+
+fn Board.line(self, row: Row) -> Text { @panels[row * row_size..][..@layout.columns].utf8_lossy() }
