@@ -91,6 +91,9 @@ pub fn Layout.contains(self, area: Area) -> Bool {
 
 const powers_of_ten: List<Int> = List.filled_by(max_width + 1, n => 10.pow(n))
 
+// Returns the smallest positive number that's too wide.
+internal fn number_limit(width: Width) -> Int { powers_of_ten[width] }
+
 pub inline fn Content.fits(self, width: Width) -> Bool {
   match self {
     :blank => true

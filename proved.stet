@@ -1,8 +1,8 @@
 // Laws about several calls. This file is only here for its proofs, and users can't import it.
 
 import ./board { Board, Command }
-import ./configuration { Configuration, Region }
 import ./display { Area, Content, Layout, Tone }
+import ./regions { Region, Regions }
 
 // Sending a command twice leaves the board just as sending it once does.
 pub fn once_and_twice(take start: Board, command: Command) -> (Board, Board) {
@@ -32,16 +32,11 @@ pub fn blasts_from_repeat(edit board: Board, cue: Int, tone: Tone, between: [Com
   board.blasts.size - heard
 }
 
-pub type Edit =
-  | set_layout(Layout)
-  | open(Area)
-  | close(Region)
-  | show(Region, Content)
-  | add(Region, Int)
+pub type Edit = open(Area, Layout) | close(Region) | show(Region, Content) | add(Region, Int)
 
 // A handle keeps its content until an edit names it, whatever happens to other regions.
-pub fn edit_others(edit record: Configuration, kept: Region, content: Content, edits: [Edit]) {
-  claim if (old record).shows(kept, content) { record.shows(kept, content) }
+pub fn edit_others(edit record: Regions, kept: Region, content: Content, edits: [Edit]) {
+  tested claim if (old record).shows(kept, content) { record.shows(kept, content) }
 
   for change in edits {
     if change is :close(named) | :show(named, _) | :add(named, _) and named == kept { continue }
@@ -50,19 +45,18 @@ pub fn edit_others(edit record: Configuration, kept: Region, content: Content, e
 }
 
 // A closed region's handle never finds anything again.
-pub fn close_then_edit(edit record: Configuration, closed: Region, edits: [Edit]) {
-  claim if succeeds { record.has_expired(closed) }
+pub fn close_then_edit(edit record: Regions, closed: Region, edits: [Edit]) {
+  tested claim if succeeds { record.has_expired(closed) }
 
-  _ = record.close(closed)
+  record.close(closed)
   for change in edits { apply(edit record, change) }
 }
 
-fn apply(edit record: Configuration, change: Edit) {
+fn apply(edit record: Regions, change: Edit) {
   match change {
-    :set_layout(layout) => record.set_layout(layout)
-    :open(area) => _ = record.open(area)
-    :close(region) => _ = record.close(region)
-    :show(region, content) => _ = record.show(region, content)
+    :open(area, layout) => _ = record.open(area, layout)
+    :close(region) => record.close(region)
+    :show(region, content) => record.show(region, content)
     :add(region, points) => _ = record.add(region, points)
   } catch _ {}  // The laws cover refused edits too.
 }

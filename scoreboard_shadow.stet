@@ -12,9 +12,9 @@
 
 pub module
 
-import ./configuration { Configuration }
 import ./display
 import ./driver { Crash, Driver }
+import ./regions { Regions }
 
 pub type Area = display.Area
 pub type Brightness = display.Brightness
@@ -26,7 +26,7 @@ pub type Tone = display.Tone
 
 // The application's handle for an open region. It outlives any number of drivers. Use it only with
 // the Shadow that it came from.
-pub type Region = configuration.Region
+pub type Region = regions.Region
 
 pub type Phase =
   | starting   // There's no driver yet. Changes go only to the record.
@@ -47,12 +47,19 @@ type Change =
   | show(Size, Content)
   | add(Size, Int)
 
+// How the application believes that the board is set.
+type Record {
+  brightness: Brightness = display.default_brightness,
+  layout: Layout = display.default_layout,
+  regions: Regions = Regions(),
+}
+
 pub type Shadow<D: Driver> {
   pub readonly driver: D,
   pub readonly phase: Phase = :starting,
   pub readonly crash_count: Int = 0,
   pace: Pace,
-  record: Configuration = Configuration(),
+  record: Record = Record {},
   // The current driver's handle for each slot of the record. It changes as the queue drains, so a
   // queued change finds the region that had the slot when the change was made.
   handles: List<D.Handle?> = [],
@@ -86,25 +93,26 @@ pub fn Shadow.set_brightness(edit self, level: Brightness) {
 
 // Refuses a layout that would leave out any part of an open region.
 pub fn Shadow.set_layout(edit self, layout: Layout) fails Refusal {
-  @record.set_layout(layout)
+  @record.regions.check_layout(@record.layout, layout)
+  @record.layout = layout
   @pass_on(:set_layout(layout))
 }
 
 // Opens a blank region. It has to be inside the layout, and can't overlap another.
 pub fn Shadow.open(edit self, area: Area) -> Region fails Refusal {
-  region = @record.open(area)
+  region = @record.regions.open(area, @record.layout)
   @pass_on(:open(region.slot, area))
   region
 }
 
 // Blanks a region, and frees its panels. Its handle is refused from then on.
 pub fn Shadow.close(edit self, region: Region) fails Refusal {
-  _ = @record.close(region)
+  @record.regions.close(region)
   @pass_on(:close(region.slot))
 }
 
 pub inline fn Shadow.show(edit self, region: Region, content: Content) fails Refusal {
-  _ = @record.show(region, content)
+  @record.regions.show(region, content)
   @pass_on(:show(region.slot, content))
 }
 
@@ -115,11 +123,12 @@ pub fn Shadow.show_text(edit self, region: Region, text: Str) fails Refusal {
 // Adds to the number that a region shows, and returns the total. The points may be negative.
 pub inline fn Shadow.add(edit self, region: Region, points: Int) -> Int fails Refusal {
   // The record counts the points once, whatever becomes of the driver.
-  claim if succeeds {
-    @record.shows(region, :number(result)) and (old @record).shows(region, :number(result - points))
+  tested claim if succeeds {
+    @record.regions.shows(region, :number(result))
+      and (old @record).regions.shows(region, :number(result - points))
   }
 
-  (total, _) = @record.add(region, points)
+  total = @record.regions.add(region, points)
   @pass_on(:add(region.slot, points))
   total
 }
@@ -159,7 +168,7 @@ pub fn Shadow.layout(edit self) -> Layout {
 }
 
 pub inline fn Shadow.content(edit self, region: Region) -> Content fails Refusal {
-  recorded = @record.content(region)
+  recorded = @record.regions.content(region)
   if @phase is not :healthy {
     @continue_recovery()
   } else {
@@ -183,7 +192,7 @@ pub fn Shadow.poll(edit self) -> Bool {
   @phase is :healthy
 }
 
-pub fn Shadow.region_count(self) -> Int { @record.region_count() }
+pub fn Shadow.region_count(self) -> Int { @record.regions.count() }
 
 // Returns how many calls are waiting for a driver.
 pub fn Shadow.queue_size(self) -> Int { @queue.size + @blasts.size }
@@ -266,9 +275,9 @@ fn Shadow.start_driver(edit self) fails Crash {
   // The layout has to come before the regions, which may not fit the default one.
   @queue.push_back(:set_layout(@record.layout))
   @queue.push_back(:set_brightness(@record.brightness))
-  for slot, occupant in @record.slots {
-    region = occupant else continue
-    @queue.push_back(:open(slot, region.area))
+  for slot, region in @record.regions.slots {
+    if not region.is_open() { continue }
+    @queue.push_back(:open(slot, region.area()))
     if region.content is not :blank { @queue.push_back(:show(slot, region.content)) }
   }
 

@@ -92,7 +92,7 @@ test "superseded work isn't kept, however long the outage" {
   }
 
   expect shadow.phase == :starting
-  expect shadow.queue_size() == 0 and shadow.record.slots.size == 2
+  expect shadow.queue_size() == 0 and shadow.record.regions.slots.size == 2
 }
 
 test "recovery ends even if the application never pauses" {

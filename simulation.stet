@@ -4,9 +4,9 @@ pub module
 
 import random
 import ./board { Board }
-import ./configuration { Configuration, Region }
 import ./display { Area, Brightness, Content, Layout, Refusal, Tone }
 import ./driver { Crash, Driver, Startup }
+import ./regions { Region, Regions }
 
 // Each start gives out handles that no earlier driver did, and refuses the old ones.
 pub type DriverHandle { region: Region }
@@ -39,7 +39,7 @@ pub fn random_faults(seed: Int, count: Size, max_gap: Size) -> List<Fault> {
 
 pub type SimulatedDriver {
   pub readonly board: Board,
-  memory: Configuration = Configuration(),
+  regions: Regions = Regions(),
   is_running: Bool = false,
   loading_polls_left: Size = 0,
   faults: Deque<Fault>,
@@ -69,47 +69,48 @@ pub SimulatedDriver is Driver {
 
     @is_running = true
     @begin_call()
-    @memory.reset()
+    @regions.clear()
     @board.execute(:reset)
     @reply(Startup.ready(@board.last_cue))
   }
 
   fn set_brightness(edit self, level: Brightness) fails Crash {
     @begin_call()
-    @memory.brightness = level
     @board.execute(:set_brightness(level))
     @check_running()
   }
 
   fn set_layout(edit self, layout: Layout) fails Crash | Refusal {
     @begin_call()
-    @memory.set_layout(layout)
+    @regions.check_layout(@board.layout, layout)
     @board.execute(:set_layout(layout))
     @check_running()
   }
 
   fn open(edit self, area: Area) -> DriverHandle fails Crash | Refusal {
     @begin_call()
-    region = @memory.open(area)
+    region = @regions.open(area, @board.layout)
     @reply(DriverHandle { region })
   }
 
   fn close(edit self, handle: DriverHandle) fails Crash | Refusal {
     @begin_call()
-    @draw(@memory.close(handle.region), :blank)
+    @regions.close(handle.region)
+    @draw(handle, :blank)
     @check_running()
   }
 
   fn show(edit self, handle: DriverHandle, content: Content) fails Crash | Refusal {
     @begin_call()
-    @draw(@memory.show(handle.region, content), content)
+    @regions.show(handle.region, content)
+    @draw(handle, content)
     @check_running()
   }
 
   fn add(edit self, handle: DriverHandle, points: Int) -> Int fails Crash | Refusal {
     @begin_call()
-    (total, area) = @memory.add(handle.region, points)
-    @draw(area, :number(total))
+    total = @regions.add(handle.region, points)
+    @draw(handle, :number(total))
     @reply(total)
   }
 
@@ -121,17 +122,17 @@ pub SimulatedDriver is Driver {
 
   fn brightness(edit self) -> Brightness fails Crash {
     @begin_call()
-    @reply(@memory.brightness)
+    @reply(@board.brightness)
   }
 
   fn layout(edit self) -> Layout fails Crash {
     @begin_call()
-    @reply(@memory.layout)
+    @reply(@board.layout)
   }
 
   fn content(edit self, handle: DriverHandle) -> Content fails Crash | Refusal {
     @begin_call()
-    @reply(@memory.content(handle.region))
+    @reply(@regions.content(handle.region))
   }
 }
 
@@ -180,6 +181,7 @@ fn SimulatedDriver.scribble(edit self) {
   }
 }
 
-fn SimulatedDriver.draw(edit self, area: Area, content: Content) {
+fn SimulatedDriver.draw(edit self, handle: DriverHandle, content: Content) {
+  area = @regions.slots[handle.region.slot].area()
   @board.execute(:write(area, content.glyphs(area.width)))
 }

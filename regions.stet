@@ -1,0 +1,193 @@
+// The open regions of a board, what each one shows, and the rules for changing that.
+//
+// The shadow keeps one set in its record, and the simulated driver keeps another. New content
+// overwrites the old, and a closed region's slot is reused, so nothing here grows with the number
+// of calls.
+
+import ./display { Area, Content, Layout, Refusal }
+
+// Refers to an open region. No serial is given out twice, so once the region has been closed, its
+// handle finds nothing, even after another region has taken the slot.
+pub type Region { internal readonly slot: Size, serial: Serial }
+
+Region is Equal
+
+type Serial = Int where it >= 0
+
+// No handle has this serial, so one comparison says whether a slot holds a handle's region.
+const vacant = -1
+
+pub type Slot {
+  serial: Int,
+  // The smallest positive number that's too wide, which saves looking it up on each call.
+  number_limit: u64,
+  pub readonly content: Content,
+  // An Area would take 24 bytes.
+  row: SmallRow,
+  column: SmallColumn,
+  width: SmallWidth,
+}
+
+type SmallRow = u8 where it < display.max_rows
+type SmallColumn = u8 where it < display.max_columns
+type SmallWidth = u8 where 1 <= it <= display.max_width
+
+inline fn Slot.new(serial: Serial, area: Area) -> Slot {
+  Slot {
+    serial,
+    number_limit: u64(display.number_limit(area.width)),
+    content: :blank,
+    row: u8(area.row),
+    column: u8(area.column),
+    width: u8(area.width),
+  }
+}
+
+pub fn Slot.is_open(self) -> Bool { @serial != vacant }
+
+pub fn Slot.area(self) -> Area {
+  Area { row: Int(@row), column: Int(@column), width: Int(@width) }
+}
+
+inline fn Slot.has_room_for(self, content: Content) -> Bool {
+  // A negative number wraps to one above any limit, and so takes the longer way.
+  if content is :number(n) and u64.wrap(n) < @number_limit { return true }
+  content.fits(Int(@width))
+}
+
+pub type Regions {
+  pub readonly slots: List<Slot> = [],
+  vacant_slots: List<Size> = [],
+  next_serial: Serial = 0,
+  // For each row, a bit for each column that an open region covers.
+  covered: [u64; display.max_rows] = [0; display.max_rows],
+}
+  // A vacant slot is empty and is listed once, so a new region never displaces an open one.
+  tested claim every slot in @vacant_slots { slot < @slots.size and not @slots[slot].is_open() }
+  tested claim every i in 0..@vacant_slots.size {
+    every j in 0..i { @vacant_slots[i] != @vacant_slots[j] }
+  }
+  tested claim every slot in @slots { slot.serial < @next_serial }
+
+pub fn Regions.new() -> Regions { Regions {} }
+
+// Closes every region. Their handles find nothing from then on.
+pub fn Regions.clear(edit self) {
+  @slots.clear()
+  @vacant_slots.clear()
+  @covered.fill(0)
+}
+
+pub fn Regions.count(self) -> Int { @slots.size - @vacant_slots.size }
+
+// Refuses a new layout that would leave out part of a region. They're all inside the current one,
+// so only a layout that shrinks needs a search.
+pub fn Regions.check_layout(self, current: Layout, wanted: Layout) fails Refusal {
+  for row in wanted.rows..current.rows {
+    if @covered[row] != 0 { fail :outside_layout }
+  }
+
+  if wanted.columns < current.columns {
+    var columns_in_use: u64 = 0
+    for row in @covered { columns_in_use |= row }
+    if columns_in_use.bit_width() > wanted.columns { fail :outside_layout }
+  }
+}
+
+// Opens a blank region.
+pub inline fn Regions.open(edit self, area: Area, layout: Layout) -> Region fails Refusal {
+  tested claim if fails { identical(self, old self) }
+  tested claim if succeeds { @shows(result, :blank) and @leaves_others(old self, result) }
+  tested claim if succeeds {
+    (old self).find(result) is none and not (old self).has_expired(result)
+  }
+
+  if not layout.contains(area) { fail :outside_layout }
+  columns = column_bits(area)
+  if (@covered[area.row] & columns) != 0 { fail :overlap }
+
+  @covered[area.row] |= columns
+  serial = @next_serial
+  @next_serial += 1
+  if @vacant_slots.pop() is some(slot) {
+    @slots[slot] = Slot(serial, area)
+    Region { slot, serial }
+  } else {
+    @slots.push(Slot(serial, area))
+    Region { slot: @slots.size - 1, serial }
+  }
+}
+
+pub inline fn Regions.close(edit self, region: Region) fails Refusal {
+  tested claim if fails { identical(self, old self) }
+  tested claim fails == ((old self).find(region) is none)
+  tested claim if succeeds { @has_expired(region) and @leaves_others(old self, region) }
+
+  edit found = @find(region) else fail :unknown_region
+  area = found.area()
+  found.serial = vacant
+  @covered[area.row] &= ~column_bits(area)
+  @vacant_slots.push(region.slot)
+}
+
+// Replaces what a region shows.
+pub inline fn Regions.show(edit self, region: Region, content: Content) fails Refusal {
+  tested claim if fails { identical(self, old self) }
+  tested claim succeeds
+    == ((old self).find(region) is some(open) and content.fits(open.area().width))
+  tested claim if succeeds { @shows(region, content) and @leaves_others(old self, region) }
+
+  edit found = @find(region) else fail :unknown_region
+  if not found.has_room_for(content) { fail :does_not_fit }
+
+  found.content = content
+}
+
+// Adds to the number that a region shows, and returns the new number.
+pub inline fn Regions.add(edit self, region: Region, points: Int) -> Int fails Refusal {
+  tested claim if fails { identical(self, old self) }
+  tested claim if succeeds {
+    (old self).find(region) is some(open)
+      and open.content is :number(score)
+      and result == score + points
+  }
+
+  tested claim if succeeds {
+    @shows(region, :number(result)) and @leaves_others(old self, region)
+  }
+
+  :number(score) = @content(region) else fail :not_a_number
+  total = score.checked_add(points) else fail :does_not_fit
+  @show(region, :number(total))
+  total
+}
+
+pub inline fn Regions.content(self, region: Region) -> Content fails Refusal {
+  tested claim if succeeds { @shows(region, result) } else { @find(region) is none }
+
+  (@find(region) else fail :unknown_region).content
+}
+
+inline fn Regions.find(self, region: Region) -> edit Slot? {
+  edit found = try @slots.get(region.slot)
+  if found.serial == region.serial { found } else { none }
+}
+
+// Returns a bit for each column that the area covers. The area has to be on the board.
+fn column_bits(area: Area) -> u64 { ((u64(1) << area.width) - 1) << area.column }
+
+pub spec fn Regions.shows(self, region: Region, content: Content) -> Bool {
+  @find(region) is some(open) and open.content == content
+}
+
+// Whether a handle's serial has been used up, so that no region can be opened under it again.
+pub spec fn Regions.has_expired(self, region: Region) -> Bool {
+  @find(region) is none and region.serial < @next_serial
+}
+
+// Whether every handle but one finds what it found before, and no serial has become free again.
+pub spec fn Regions.leaves_others(self, before: Regions, changed: Region) -> Bool {
+  @next_serial >= before.next_serial and every other: Region {
+    other == changed or identical(@find(other), before.find(other))
+  }
+}
