@@ -1,4 +1,4 @@
-import ./display { Content, Label }
+import ./display { Label, Row }
 
 fn write_text(row: Row, column: Int, text: Str) -> Command {
   :write(Area { row, column, width: text.size }, Content.text(Label(text)).glyphs(text.size))
@@ -43,4 +43,16 @@ test "a cue sounds once, even if it's repeated after a reset" {
   board.execute(:sound_horn(1, :goal))
   board.execute(:sound_horn(2, :period_end))
   expect board.blasts == [:goal, :period_end]
+}
+
+test "a region is the same as a write of its glyphs, and a later write covers part of it" {
+  var with_region = Board(), written = Board()
+  score = with_region.open(Area { row: 0, column: 1, width: 4 })
+  with_region.show(score, :number(-123))
+  expect with_region != written
+  written.execute(write_text(0, 1, "-123"))
+  expect with_region == written
+
+  with_region.execute(write_text(0, 3, "x"))
+  expect with_region.lines()[0].trim_end() == " -1x3"
 }

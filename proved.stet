@@ -6,7 +6,7 @@ import ./regions { Region, Regions }
 
 // Sending a command twice leaves the board just as sending it once does.
 pub fn once_and_twice(take start: Board, command: Command) -> (Board, Board) {
-  claim result.0 == result.1
+  tested claim result.0 == result.1
 
   var once = take start
   once.execute(command)
@@ -17,7 +17,7 @@ pub fn once_and_twice(take start: Board, command: Command) -> (Board, Board) {
 
 // A blast that's sent again isn't heard again, whatever a recovery has sent in between.
 pub fn blasts_from_repeat(edit board: Board, cue: Int, tone: Tone, between: [Command]) -> Int {
-  claim result == 0
+  tested claim result == 0
 
   board.execute(:sound_horn(cue, tone))
   for command in between {

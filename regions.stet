@@ -1,6 +1,6 @@
 // The open regions of a board, what each one shows, and the rules for changing that.
 //
-// The shadow keeps one set in its record, and the simulated driver keeps another. New content
+// The shadow keeps one set in its record, and the simulated board keeps another. New content
 // overwrites the old, and a closed region's slot is reused, so nothing here grows with the number
 // of calls.
 
@@ -143,6 +143,12 @@ pub inline fn Regions.show(edit self, region: Region, content: Content) fails Re
   found.content = content
 }
 
+// Returns the number that a region shows plus some points. It may be too wide to show.
+pub inline fn Regions.total(self, region: Region, points: Int) -> Int fails Refusal {
+  :number(score) = @content(region) else fail :not_a_number
+  score.checked_add(points) else fail :does_not_fit
+}
+
 // Adds to the number that a region shows, and returns the new number.
 pub inline fn Regions.add(edit self, region: Region, points: Int) -> Int fails Refusal {
   tested claim if fails { identical(self, old self) }
@@ -156,8 +162,7 @@ pub inline fn Regions.add(edit self, region: Region, points: Int) -> Int fails R
     @shows(region, :number(result)) and @leaves_others(old self, region)
   }
 
-  :number(score) = @content(region) else fail :not_a_number
-  total = score.checked_add(points) else fail :does_not_fit
+  total = @total(region, points)
   @show(region, :number(total))
   total
 }

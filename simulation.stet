@@ -6,7 +6,7 @@ import random
 import ./board { Board }
 import ./display { Area, Brightness, Content, Layout, Refusal, Tone }
 import ./driver { Crash, Driver, Startup }
-import ./regions { Region, Regions }
+import ./regions { Region }
 
 // Each start gives out handles that no earlier driver did, and refuses the old ones.
 pub type DriverHandle { region: Region }
@@ -39,7 +39,6 @@ pub fn random_faults(seed: Int, count: Size, max_gap: Size) -> List<Fault> {
 
 pub type SimulatedDriver {
   pub readonly board: Board,
-  regions: Regions = Regions(),
   is_running: Bool = false,
   loading_polls_left: Size = 0,
   faults: Deque<Fault>,
@@ -69,7 +68,6 @@ pub SimulatedDriver is Driver {
 
     @is_running = true
     @begin_call()
-    @regions.clear()
     @board.execute(:reset)
     @reply(Startup.ready(@board.last_cue))
   }
@@ -82,35 +80,33 @@ pub SimulatedDriver is Driver {
 
   fn set_layout(edit self, layout: Layout) fails Crash | Refusal {
     @begin_call()
-    @regions.check_layout(@board.layout, layout)
+    @board.regions.check_layout(@board.layout, layout)
     @board.execute(:set_layout(layout))
     @check_running()
   }
 
   fn open(edit self, area: Area) -> DriverHandle fails Crash | Refusal {
     @begin_call()
-    region = @regions.open(area, @board.layout)
+    region = @board.open(area)
     @reply(DriverHandle { region })
   }
 
   fn close(edit self, handle: DriverHandle) fails Crash | Refusal {
     @begin_call()
-    @regions.close(handle.region)
-    @draw(handle, :blank)
+    @board.close(handle.region)
     @check_running()
   }
 
   fn show(edit self, handle: DriverHandle, content: Content) fails Crash | Refusal {
     @begin_call()
-    @regions.show(handle.region, content)
-    @draw(handle, content)
+    @board.show(handle.region, content)
     @check_running()
   }
 
   fn add(edit self, handle: DriverHandle, points: Int) -> Int fails Crash | Refusal {
     @begin_call()
-    total = @regions.add(handle.region, points)
-    @draw(handle, :number(total))
+    total = @board.regions.total(handle.region, points)
+    @board.show(handle.region, :number(total))
     @reply(total)
   }
 
@@ -132,7 +128,7 @@ pub SimulatedDriver is Driver {
 
   fn content(edit self, handle: DriverHandle) -> Content fails Crash | Refusal {
     @begin_call()
-    @reply(@regions.content(handle.region))
+    @reply(@board.regions.content(handle.region))
   }
 }
 
@@ -179,9 +175,4 @@ fn SimulatedDriver.scribble(edit self) {
     area = Area { row, column: row, width: display.max_width }
     @board.execute(:write(area, ['#'; display.max_width]))
   }
-}
-
-fn SimulatedDriver.draw(edit self, handle: DriverHandle, content: Content) {
-  area = @regions.slots[handle.region.slot].area()
-  @board.execute(:write(area, content.glyphs(area.width)))
 }
