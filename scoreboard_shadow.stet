@@ -60,9 +60,12 @@ pub type Shadow<D: Driver> {
   pub readonly crash_count: Int = 0,
   pace: Pace,
   record: Record = Record {},
-  // The current driver's handle for each slot of the record. It changes as the queue drains, so a
-  // queued change finds the region that had the slot when the change was made.
-  handles: List<D.Handle?> = [],
+  // The current driver's handle for each slot of the record. It's empty unless the driver is
+  // healthy, so the search for a handle also tests the phase.
+  handles: List<D.Handle> = [],
+  // The same, during a replay. It changes as the queue drains, so a queued change finds the region
+  // that had the slot when the change was made.
+  replay_handles: List<D.Handle> = [],
   // The replay of the record, and then the changes that were made since the replay began.
   queue: Deque<Change> = Deque(),
   // The blasts that no driver has confirmed, oldest first. Only the first can have been sounded.
@@ -88,35 +91,46 @@ pub fn Shadow.new(take driver: D, pace: Pace = 8) -> Shadow<D> {
 
 pub fn Shadow.set_brightness(edit self, level: Brightness) {
   @record.brightness = level
-  @pass_on(:set_brightness(level))
+  if @phase is not :healthy { return @defer(:set_brightness(level)) }
+  @driver.set_brightness(level) catch Crash {} { @lose_driver() }
 }
 
 // Refuses a layout that would leave out any part of an open region.
 pub fn Shadow.set_layout(edit self, layout: Layout) fails Refusal {
   @record.regions.check_layout(@record.layout, layout)
   @record.layout = layout
-  @pass_on(:set_layout(layout))
+  if @phase is not :healthy { return @defer(:set_layout(layout)) }
+  allowed(() => @driver.set_layout(layout)) catch Crash {} { @lose_driver() }
 }
 
 // Opens a blank region. It has to be inside the layout, and can't overlap another.
 pub fn Shadow.open(edit self, area: Area) -> Region fails Refusal {
   region = @record.regions.open(area, @record.layout)
-  @pass_on(:open(region.slot, area))
+  if @phase is :healthy {
+    keep_handle(edit @handles, region.slot, allowed(() => @driver.open(area))) catch Crash {} {
+      @lose_driver()
+    }
+  } else {
+    @defer(:open(region.slot, area))
+  }
+
   region
 }
 
 // Blanks a region, and frees its panels. Its handle is refused from then on.
 pub fn Shadow.close(edit self, region: Region) fails Refusal {
   @record.regions.close(region)
-  @pass_on(:close(region.slot))
+  handle = @handles.get(region.slot) else return @defer(:close(region.slot))
+  allowed(() => @driver.close(handle)) catch Crash {} { @lose_driver() }
 }
 
 pub inline fn Shadow.show(edit self, region: Region, content: Content) fails Refusal {
   @record.regions.show(region, content)
-  @pass_on(:show(region.slot, content))
+  handle = @handles.get(region.slot) else return @defer(:show(region.slot, content))
+  allowed(() => @driver.show(handle, content)) catch Crash {} { @lose_driver() }
 }
 
-pub fn Shadow.show_text(edit self, region: Region, text: Str) fails Refusal {
+pub inline fn Shadow.show_text(edit self, region: Region, text: Str) fails Refusal {
   @show(region, :text(Label(text)))
 }
 
@@ -129,7 +143,12 @@ pub inline fn Shadow.add(edit self, region: Region, points: Int) -> Int fails Re
   }
 
   total = @record.regions.add(region, points)
-  @pass_on(:add(region.slot, points))
+  if @handles.get(region.slot) is some(handle) {
+    _ = allowed(() => @driver.add(handle, points)) catch Crash {} { @lose_driver() }
+  } else {
+    @defer(:add(region.slot, points))
+  }
+
   total
 }
 
@@ -168,21 +187,14 @@ pub fn Shadow.layout(edit self) -> Layout {
 }
 
 pub inline fn Shadow.content(edit self, region: Region) -> Content fails Refusal {
-  recorded = @record.regions.content(region)
-  if @phase is not :healthy {
-    @continue_recovery()
+  _ = @record.regions.content(region)
+  if @handles.get(region.slot) is some(handle) {
+    { return allowed(() => @driver.content(handle)) } catch Crash {} { @lose_driver() }
   } else {
-    {
-      return @driver.content(@handle(region.slot))
-    } catch problem {
-      match problem {
-        Crash {} => @lose_driver()
-        Refusal(refusal) => wrongly_refused(refusal)
-      }
-    }
+    @continue_recovery()
   }
 
-  recorded
+  @record.regions.content(region)
 }
 
 // Call this when the application is idle. It does a few steps of a recovery, or else checks that
@@ -197,14 +209,6 @@ pub fn Shadow.region_count(self) -> Int { @record.regions.count() }
 // Returns how many calls are waiting for a driver.
 pub fn Shadow.queue_size(self) -> Int { @queue.size + @blasts.size }
 
-inline fn Shadow.pass_on(edit self, change: Change) {
-  if @phase is :healthy {
-    @deliver(change) catch Crash {} { @lose_driver() }
-  } else {
-    @defer(change)
-  }
-}
-
 fn Shadow.defer(edit self, change: Change) {
   // A replay that hasn't begun will find this change in the record, unless it's superseded first.
   if @phase is :replaying { @queue.push_back(change) }
@@ -215,17 +219,10 @@ inline fn Shadow.deliver(edit self, change: Change) fails Crash {
   match change {
     :set_brightness(level) => @driver.set_brightness(level)
     :set_layout(layout) => @driver.set_layout(layout)
-    :open(slot, area) => {
-      handle = @driver.open(area)
-      if slot >= @handles.size { @handles.grow_to(slot + 1, none) }
-      @handles[slot] = handle
-    }
-    :close(slot) => {
-      @driver.close(@handle(slot))
-      @handles[slot] = none
-    }
-    :show(slot, content) => @driver.show(@handle(slot), content)
-    :add(slot, points) => _ = @driver.add(@handle(slot), points)
+    :open(slot, area) => keep_handle(edit @replay_handles, slot, @driver.open(area))
+    :close(slot) => @driver.close(@replay_handles[slot])
+    :show(slot, content) => @driver.show(@replay_handles[slot], content)
+    :add(slot, points) => _ = @driver.add(@replay_handles[slot], points)
   } catch Refusal(refusal) {
     wrongly_refused(refusal)
   }
@@ -237,8 +234,15 @@ fn Shadow.deliver_blast(edit self, tone: Tone) fails Crash {
   @confirmed_cue = cue
 }
 
-inline fn Shadow.handle(self, slot: Size) -> D.Handle {
-  @handles[slot] else panic("a region is opened in the driver before it's used there")
+// A vacant slot may hold any handle, since nothing is sent for it until it's opened again.
+inline fn keep_handle<Handle: Plain>(edit handles: List<Handle>, slot: Size, handle: Handle) {
+  while handles.size <= slot { handles.push(handle) }
+  handles[slot] = handle
+}
+
+// Makes a call of the driver's that the record has already accepted.
+inline fn allowed<T>(call: fn() -> T fails Crash | Refusal) -> T fails Crash {
+  call() catch Refusal(refusal) { wrongly_refused(refusal) }
 }
 
 // The application has already been told that the call succeeded, and a replacement would refuse it
@@ -252,6 +256,7 @@ fn Shadow.lose_driver(edit self) {
   @phase = :starting
   @crash_count += 1
   @handles.clear()
+  @replay_handles.clear()
   @queue.clear()
 }
 
@@ -296,6 +301,7 @@ fn Shadow.drain_queue(edit self) fails Crash {
 
   if @queue_size() == 0 {
     @phase = :healthy
+    swap(edit @handles, edit @replay_handles)
     @blasts.shrink_to_fit()  // A long outage may have piled up any number.
   }
 }

@@ -37,13 +37,16 @@ pub fn random_faults(seed: Int, count: Size, max_gap: Size) -> List<Fault> {
   })
 }
 
+type CallCount = Int where it >= 0
+
 pub type SimulatedDriver {
   pub readonly board: Board,
   is_running: Bool = false,
   loading_polls_left: Size = 0,
   faults: Deque<Fault>,
-  // This is a copy of the first fault's after_calls that counts down.
-  calls_until_fault: Int,
+  // How many calls will succeed before the next fault. It's 0 while the driver is stopped, so a
+  // call begins with only one test.
+  safe_calls: CallCount = 0,
 }
 
 // Returns a driver that hasn't been started. It suffers each fault in turn, and then no more.
@@ -51,8 +54,7 @@ pub fn SimulatedDriver.new(
   take faults: List<Fault> = [],
   take board: Board = Board(),
 ) -> SimulatedDriver {
-  queue = Deque.of(faults)
-  SimulatedDriver { board, calls_until_fault: calls_until_first(queue), faults: queue }
+  SimulatedDriver { board, faults: Deque.of(faults) }
 }
 
 pub fn SimulatedDriver.faults_left(self) -> Size { @faults.size }
@@ -66,109 +68,105 @@ pub SimulatedDriver is Driver {
       return :loading
     }
 
-    @is_running = true
-    @begin_call()
-    @board.execute(:reset)
-    @reply(Startup.ready(@board.last_cue))
+    if not @is_running {
+      @is_running = true
+      @safe_calls = calls_until_first(@faults)
+    }
+
+    @call((edit board) => board.execute(:reset))
+    :ready(@board.last_cue)
   }
 
-  fn set_brightness(edit self, level: Brightness) fails Crash {
-    @begin_call()
-    @board.execute(:set_brightness(level))
-    @check_running()
+  inline fn set_brightness(edit self, level: Brightness) fails Crash {
+    @call((edit board) => board.execute(:set_brightness(level)))
   }
 
   fn set_layout(edit self, layout: Layout) fails Crash | Refusal {
-    @begin_call()
-    @board.regions.check_layout(@board.layout, layout)
-    @board.execute(:set_layout(layout))
-    @check_running()
+    @call((edit board) => {
+      board.regions.check_layout(board.layout, layout)
+      board.execute(:set_layout(layout))
+    })
   }
 
-  fn open(edit self, area: Area) -> DriverHandle fails Crash | Refusal {
-    @begin_call()
-    region = @board.open(area)
-    @reply(DriverHandle { region })
+  inline fn open(edit self, area: Area) -> DriverHandle fails Crash | Refusal {
+    DriverHandle { region: @call((edit board) => board.open(area)) }
   }
 
-  fn close(edit self, handle: DriverHandle) fails Crash | Refusal {
-    @begin_call()
-    @board.close(handle.region)
-    @check_running()
+  inline fn close(edit self, handle: DriverHandle) fails Crash | Refusal {
+    @call((edit board) => board.close(handle.region))
   }
 
-  fn show(edit self, handle: DriverHandle, content: Content) fails Crash | Refusal {
-    @begin_call()
+  inline fn show(edit self, handle: DriverHandle, content: Content) fails Crash | Refusal {
+    if @safe_calls == 0 {
+      // A closure needs its content in memory, which would stall each healthy call. Building it
+      // again confines that to this branch, where a plain copy would be optimized away.
+      interrupted: Content = match content {
+        :blank => :blank
+        :number(n) => :number(n)
+        :text(label) => :text(label)
+      }
+
+      @crash_during((edit board) => board.show(handle.region, interrupted))
+    }
+
+    @safe_calls -= 1
     @board.show(handle.region, content)
-    @check_running()
   }
 
-  fn add(edit self, handle: DriverHandle, points: Int) -> Int fails Crash | Refusal {
-    @begin_call()
-    total = @board.regions.total(handle.region, points)
-    @board.show(handle.region, :number(total))
-    @reply(total)
+  inline fn add(edit self, handle: DriverHandle, points: Int) -> Int fails Crash | Refusal {
+    @call((edit board) => {
+      total = board.regions.total(handle.region, points)
+      board.show(handle.region, :number(total))
+      total
+    })
   }
 
   fn sound_horn(edit self, cue: Int, tone: Tone) fails Crash {
-    @begin_call()
-    @board.execute(:sound_horn(cue, tone))
-    @check_running()
+    @call((edit board) => board.execute(:sound_horn(cue, tone)))
   }
 
-  fn brightness(edit self) -> Brightness fails Crash {
-    @begin_call()
-    @reply(@board.brightness)
+  inline fn brightness(edit self) -> Brightness fails Crash {
+    @call((edit board) => board.brightness)
   }
 
-  fn layout(edit self) -> Layout fails Crash {
-    @begin_call()
-    @reply(@board.layout)
-  }
+  inline fn layout(edit self) -> Layout fails Crash { @call((edit board) => board.layout) }
 
-  fn content(edit self, handle: DriverHandle) -> Content fails Crash | Refusal {
-    @begin_call()
-    @reply(@board.regions.content(handle.region))
+  inline fn content(edit self, handle: DriverHandle) -> Content fails Crash | Refusal {
+    @call((edit board) => board.regions.content(handle.region))
   }
 }
 
-inline fn SimulatedDriver.begin_call(edit self) fails Crash {
-  @check_running()
-  if @calls_until_fault > 0 { @calls_until_fault -= 1 } else { @suffer_next_fault() }
+// Does one call's work on the board, unless the driver has stopped or a fault is due.
+inline fn SimulatedDriver.call<T, E>(edit self, work: fn(edit Board) -> T fails E) -> T
+    fails Crash | E {
+  if @safe_calls == 0 { @crash_during(work) }
+  @safe_calls -= 1
+  work(edit @board)
 }
 
-inline fn SimulatedDriver.check_running(self) fails Crash {
+fn SimulatedDriver.crash_during<T, E>(edit self, work: fn(edit Board) -> T fails E) -> never
+    fails Crash | E {
   if not @is_running { fail Crash {} }
-}
-
-inline fn SimulatedDriver.reply<T: Plain>(self, answer: T) -> T fails Crash {
-  @check_running()
-  answer
-}
-
-// Stops the driver. If this returns, the call goes on to the board, and fails when it would reply.
-fn SimulatedDriver.suffer_next_fault(edit self) fails Crash {
-  fault = @faults.pop_front() else return
+  fault = @faults.pop_front() else panic("no driver lives for 2^63 calls")
   @is_running = false
   @loading_polls_left = fault.loading_polls
-  @calls_until_fault = calls_until_first(@faults)
 
   match fault.kind {
-    :before_command => fail Crash {}
-    :wild_writes => {
-      @scribble()
-      fail Crash {}
-    }
-    :before_reply => {}
+    :before_command => {}
+    :wild_writes => @scribble()
+    :before_reply => _ = work(edit @board)
   }
+
+  fail Crash {}
 }
 
-fn calls_until_first(faults: Deque<Fault>) -> Int {
+fn calls_until_first(faults: Deque<Fault>) -> CallCount {
   if faults.first() is some(fault) { fault.after_calls } else { Int.max_value() }
 }
 
 // Spoils everything that can be set. It doesn't sound the horn, which no recovery could undo.
-fn SimulatedDriver.scribble(edit self) {
+// Inlining this makes its caller too large to be copied into each of the driver's calls.
+inline fn SimulatedDriver.scribble(edit self) {
   @board.execute(:set_brightness(1))
   @board.execute(:set_layout(Layout { rows: 3, columns: 5 }))
   for row in 0..display.max_rows {
