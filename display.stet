@@ -33,7 +33,11 @@ pub type Tone = goal | period_end | alarm
 pub type Content = blank | number(Int) | text(Label)
 
 // A text that the panels can show. It's stored inline, so that recording it never allocates.
-pub type Label { padded: Glyphs, size: u8 } where size <= max_width
+//
+// `front` and `back` each hold two pieces of four characters, which overlap as much as they have
+// to. So any text of four or more is read by the same four loads, with no branch on its size. A
+// shorter text is padded to four with spaces.
+pub type Label { front: u64, back: u64, size: u8 } where size <= max_width
 
 // The characters for a run of panels, from the left.
 pub type Glyphs = [u8; max_width]
@@ -60,19 +64,63 @@ Refusal is Shown {
   }
 }
 
-pub fn Label.new(text: Str) -> Label fails Refusal {
-  if text.bytes.any(byte => byte is not ' '..='~') { fail :unprintable }
-  if text.size > max_width { fail :does_not_fit }
+const piece_size = 4
 
-  var padded: Glyphs = [' '; max_width]
-  padded[..text.size].copy_from(text.bytes)
-  Label { padded, size: u8(text.size) }
+// Returns how far the two inner pieces of a text are from its ends.
+inline fn inner_offset(size: Size) -> Int { size / 8 * piece_size }
+
+pub inline fn Label.new(text: Str) -> Label fails Refusal {
+  if text.size > max_width { fail long_text_refusal(text) }
+
+  (front, back) = if text.size >= piece_size {
+    pieces(text.bytes)
+  } else {
+    padded_pieces(text.bytes)
+  }
+
+  if (unprintable_bits(front) | unprintable_bits(back)) != 0 { fail :unprintable }
+  Label { front, back, size: u8(text.size) }
+}
+
+fn long_text_refusal(text: Str) -> Refusal {
+  if text.bytes.any(byte => byte is not ' '..='~') { :unprintable } else { :does_not_fit }
+}
+
+inline fn pieces(bytes: [u8]) -> (u64, u64) {
+  require piece_size <= bytes.size <= max_width
+
+  (inner, last) = (inner_offset(bytes.size), bytes.size - piece_size)
+  front = u64(bytes.load_le32(0)) | u64(bytes.load_le32(inner)) << 32
+  back = u64(bytes.load_le32(last - inner)) | u64(bytes.load_le32(last)) << 32
+  (front, back)
+}
+
+inline fn padded_pieces(bytes: [u8]) -> (u64, u64) {
+  var piece: u64 = 0
+  for i in 0..piece_size { piece |= u64(bytes.get(i) else ' ') << (8 * i) }
+  (piece | piece << 32, piece | piece << 32)
+}
+
+// Returns 0 if all eight bytes are printable. Otherwise the lowest bad one sets its top bit, when
+// it's lowered by a space or raised by 1.
+inline fn unprintable_bits(bytes: u64) -> u64 {
+  ((bytes -% 0x2020_2020_2020_2020) | (bytes +% 0x0101_0101_0101_0101)) & 0x8080_8080_8080_8080
+}
+
+fn Label.glyphs(self) -> Glyphs {
+  (inner, last) = (inner_offset(@size), max(Int(@size), piece_size) - piece_size)
+  var glyphs: Glyphs = [' '; max_width]
+  glyphs.store_le32(0, u32.wrap(@front))
+  glyphs.store_le32(inner, u32(@front >> 32))
+  glyphs.store_le32(last - inner, u32.wrap(@back))
+  glyphs.store_le32(last, u32(@back >> 32))
+  glyphs
 }
 
 Label is Equal
 
 Label is Shown {
-  fn text(self) -> Text { @padded[..@size].utf8_lossy() }
+  fn text(self) -> Text { @glyphs()[..@size].utf8_lossy() }
 }
 
 Content is Shown {
@@ -110,7 +158,7 @@ pub fn Content.glyphs(self, width: Width) -> Glyphs {
   match self {
     :blank => [' '; max_width]
     :number(n) => number_glyphs(n, width)
-    :text(label) => label.padded
+    :text(label) => label.glyphs()
   }
 }
 

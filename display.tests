@@ -37,3 +37,38 @@ test "a label refuses what the panels can't show" {
 test "content prints without its padding" {
   expect "{Content.blank}|{Content.number(-3)}|{Content.text(Label("HOME"))}" == "|-3|HOME"
 }
+
+// How Label.new was first written, a byte at a time.
+fn plain_label(text: Str) -> Text fails Refusal {
+  if text.bytes.any(byte => byte is not ' '..='~') { fail :unprintable }
+  if text.size > max_width { fail :does_not_fit }
+  text.pad_end(max_width)
+}
+
+fn expect_plain_label(text: Str) {
+  expected = plain_label(text) catch refusal {
+    expect Label(text) fails refusal
+    return
+  }
+
+  expect Label(text).glyphs().utf8_lossy() == expected and "{Label(text)}" == text
+}
+
+test "a label takes any text just as the plain version does" (text: Text) {
+  expect_plain_label(text)
+}
+
+test "every character is judged alike, at each place in a label of each size" {
+  base = "abcdefghijklmnopqr"[..each(1..=18)]
+  for at in 0..base.size {
+    for code in 0..=u8.max_value() {
+      expect_plain_label("{base[..at]}{Char(u8(code))}{base[at + 1..]}")
+    }
+  }
+}
+
+test "labels are equal only if their texts are" {
+  texts = ["", " ", "a", "a ", "a  ", "a   ", "aaaa", "aaaaa", "aaaaaaaa", "aaaabaaaa", "aaaacaaaa"]
+  (a, b) = (each(texts), each(texts))
+  expect (Label(a) == Label(b)) == (a == b)
+}
