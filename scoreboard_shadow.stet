@@ -15,6 +15,7 @@ pub module
 import ./display
 import ./driver { Crash, Driver }
 import ./regions { Regions }
+import ./replay { Change, Replay }
 
 pub type Area = display.Area
 pub type Brightness = display.Brightness
@@ -37,16 +38,6 @@ pub type Phase =
 // one to the queue, so with fewer than two, a busy application could keep it from ever emptying.
 pub type Pace = Int where it >= 2
 
-// A call that the record has accepted. It names a region by its slot in the record, since the
-// driver may not have opened it yet.
-type Change =
-  | set_brightness(Brightness)
-  | set_layout(Layout)
-  | open(Size, Area)
-  | close(Size)
-  | show(Size, Content)
-  | add(Size, Int)
-
 // How the application believes that the board is set.
 type Record {
   brightness: Brightness = display.default_brightness,
@@ -66,7 +57,8 @@ pub type Shadow<D: Driver> {
   // The same, during a replay. It changes as the queue drains, so a queued change finds the region
   // that had the slot when the change was made.
   replay_handles: List<D.Handle> = [],
-  // The replay of the record, and then the changes that were made since the replay began.
+  replay: Replay = Replay(),
+  // The changes that were made since the replay began. They follow it.
   queue: Deque<Change> = Deque(),
   // The blasts that no driver has confirmed, oldest first. Only the first can have been sounded.
   blasts: Deque<Tone> = Deque(),
@@ -207,7 +199,7 @@ pub fn Shadow.poll(edit self) -> Bool {
 pub fn Shadow.region_count(self) -> Int { @record.regions.count() }
 
 // Returns how many calls are waiting for a driver.
-pub fn Shadow.queue_size(self) -> Int { @queue.size + @blasts.size }
+pub fn Shadow.queue_size(self) -> Int { @replay.calls_left + @queue.size + @blasts.size }
 
 fn Shadow.defer(edit self, change: Change) {
   // A replay that hasn't begun will find this change in the record, unless it's superseded first.
@@ -257,6 +249,7 @@ fn Shadow.lose_driver(edit self) {
   @crash_count += 1
   @handles.clear()
   @replay_handles.clear()
+  @replay.abandon()
   @queue.clear()
 }
 
@@ -277,21 +270,15 @@ fn Shadow.start_driver(edit self) fails Crash {
   // cue may be that of an unconfirmed blast, and counting on from there would sound it twice.
   if @confirmed_cue is none { @confirmed_cue = last_cue }
 
-  // The layout has to come before the regions, which may not fit the default one.
-  @queue.push_back(:set_layout(@record.layout))
-  @queue.push_back(:set_brightness(@record.brightness))
-  for slot, region in @record.regions.slots {
-    if not region.is_open() { continue }
-    @queue.push_back(:open(slot, region.area()))
-    if region.content is not :blank { @queue.push_back(:show(slot, region.content)) }
-  }
-
+  @replay.begin(@record.layout, @record.brightness, @record.regions)
   @phase = :replaying
 }
 
 fn Shadow.drain_queue(edit self) fails Crash {
   for _ in 0..@pace {
-    if @queue.pop_front() is some(change) {
+    if @replay.next() is some(change) {
+      @deliver(change)
+    } else if @queue.pop_front() is some(change) {
       @deliver(change)
     } else {
       @deliver_blast(@blasts.first() else break)
