@@ -43,21 +43,23 @@ pub type SimulatedDriver {
   pub readonly board: Board,
   is_running: Bool = false,
   loading_polls_left: Size = 0,
-  faults: Deque<Fault>,
+  faults: List<Fault>,
+  // The list is the caller's own, so it's walked and never copied.
+  next_fault: Size = 0,
   // How many calls will succeed before the next fault. It's 0 while the driver is stopped, so a
   // call begins with only one test.
   safe_calls: CallCount = 0,
-}
+} where next_fault <= faults.size
 
 // Returns a driver that hasn't been started. It suffers each fault in turn, and then no more.
 pub fn SimulatedDriver.new(
   take faults: List<Fault> = [],
   take board: Board = Board(),
 ) -> SimulatedDriver {
-  SimulatedDriver { board, faults: Deque.of(faults) }
+  SimulatedDriver { board, faults }
 }
 
-pub fn SimulatedDriver.faults_left(self) -> Size { @faults.size }
+pub fn SimulatedDriver.faults_left(self) -> Size { @faults.size - @next_fault }
 
 pub SimulatedDriver is Driver {
   Handle = DriverHandle
@@ -70,7 +72,11 @@ pub SimulatedDriver is Driver {
 
     if not @is_running {
       @is_running = true
-      @safe_calls = calls_until_first(@faults)
+      @safe_calls = if @faults.get(@next_fault) is some(fault) {
+        fault.after_calls
+      } else {
+        Int.max_value()
+      }
     }
 
     @call((edit board) => board.execute(:reset))
@@ -147,7 +153,8 @@ inline fn SimulatedDriver.call<T, E>(edit self, work: fn(edit Board) -> T fails 
 fn SimulatedDriver.crash_during<T, E>(edit self, work: fn(edit Board) -> T fails E) -> never
     fails Crash | E {
   if not @is_running { fail Crash {} }
-  fault = @faults.pop_front() else panic("no driver lives for 2^63 calls")
+  fault = @faults.get(@next_fault) else panic("no driver lives for 2^63 calls")
+  @next_fault += 1
   @is_running = false
   @loading_polls_left = fault.loading_polls
 
@@ -158,10 +165,6 @@ fn SimulatedDriver.crash_during<T, E>(edit self, work: fn(edit Board) -> T fails
   }
 
   fail Crash {}
-}
-
-fn calls_until_first(faults: Deque<Fault>) -> CallCount {
-  if faults.first() is some(fault) { fault.after_calls } else { Int.max_value() }
 }
 
 // Spoils everything that can be set. It doesn't sound the horn, which no recovery could undo.
