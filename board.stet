@@ -52,7 +52,7 @@ pub fn Board.new() -> Board { Board {} }
 
 pub inline fn Board.execute(edit self, command: Command) {
   // Only a new cue sounds the horn, and it always does.
-  tested claim if command is :sound_horn(cue, tone) and cue > old @last_cue {
+  claim if command is :sound_horn(cue, tone) and cue > old @last_cue {
     @blasts == old @blasts + [tone] and @last_cue == cue
   } else {
     @blasts == old @blasts and @last_cue == old @last_cue

@@ -6,7 +6,7 @@ import ./regions { Region, Regions }
 
 // Sending a command twice leaves the board just as sending it once does.
 pub fn once_and_twice(take start: Board, command: Command) -> (Board, Board) {
-  tested claim result.0 == result.1
+  claim identical(result.0, result.1)
 
   var once = take start
   once.execute(command)
@@ -15,9 +15,30 @@ pub fn once_and_twice(take start: Board, command: Command) -> (Board, Board) {
   (once, twice)
 }
 
+// So does sending one of the commands for a driver's regions twice.
+pub fn region_once_and_twice(take start: Board, command: RegionCommand) -> (Board, Board) {
+  claim identical(result.0, result.1)
+
+  var once = take start
+  send(edit once, command)
+  var twice = copy once
+  send(edit twice, command)
+  (once, twice)
+}
+
+pub type RegionCommand = open(Area) | close(Region) | show(Region, Content)
+
+fn send(edit board: Board, command: RegionCommand) {
+  match command {
+    :open(area) => _ = board.open(area)
+    :close(region) => board.close(region)
+    :show(region, content) => board.show(region, content)
+  } catch _ {}  // A repeat may be refused.
+}
+
 // A blast that's sent again isn't heard again, whatever a recovery has sent in between.
 pub fn blasts_from_repeat(edit board: Board, cue: Int, tone: Tone, between: [Command]) -> Int {
-  tested claim result == 0
+  claim result == 0
 
   board.execute(:sound_horn(cue, tone))
   for command in between {
@@ -36,7 +57,7 @@ pub type Edit = open(Area, Layout) | close(Region) | show(Region, Content) | add
 
 // A handle keeps its content until an edit names it, whatever happens to other regions.
 pub fn edit_others(edit record: Regions, kept: Region, content: Content, edits: [Edit]) {
-  tested claim if (old record).shows(kept, content) { record.shows(kept, content) }
+  claim if (old record).shows(kept, content) { record.shows(kept, content) }
 
   for change in edits {
     if change is :close(named) | :show(named, _) | :add(named, _) and named == kept { continue }
@@ -46,7 +67,7 @@ pub fn edit_others(edit record: Regions, kept: Region, content: Content, edits: 
 
 // A closed region's handle never finds anything again.
 pub fn close_then_edit(edit record: Regions, closed: Region, edits: [Edit]) {
-  tested claim if succeeds { record.has_expired(closed) }
+  claim if succeeds { record.has_expired(closed) }
 
   record.close(closed)
   for change in edits { apply(edit record, change) }

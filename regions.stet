@@ -27,6 +27,9 @@ pub type Slot {
   column: SmallColumn,
   width: SmallWidth,
 }
+  // The stored limit is never stale, and the board can always draw the content.
+  claim @number_limit == display.number_limit(Int(@width))
+  claim @content.fits(Int(@width))
 
 type SmallRow = u8 where it < display.max_rows
 type SmallColumn = u8 where it < display.max_columns
@@ -63,11 +66,11 @@ pub type Regions {
   covered: [u64; display.max_rows] = [0; display.max_rows],
 }
   // A vacant slot is empty and is listed once, so a new region never displaces an open one.
-  tested claim every slot in @vacant_slots { slot < @slots.size and not @slots[slot].is_open() }
-  tested claim every i in 0..@vacant_slots.size {
+  claim every slot in @vacant_slots { slot < @slots.size and not @slots[slot].is_open() }
+  claim every i in 0..@vacant_slots.size {
     every j in 0..i { @vacant_slots[i] != @vacant_slots[j] }
   }
-  tested claim every slot in @slots { slot.serial < @next_serial }
+  claim every slot in @slots { slot.serial < @next_serial }
 
 pub fn Regions.new() -> Regions { Regions {} }
 
@@ -96,11 +99,14 @@ pub fn Regions.check_layout(self, current: Layout, wanted: Layout) fails Refusal
 
 // Opens a blank region.
 pub inline fn Regions.open(edit self, area: Area, layout: Layout) -> Region fails Refusal {
-  tested claim if fails { identical(self, old self) }
-  tested claim if succeeds { @shows(result, :blank) and @leaves_others(old self, result) }
-  tested claim if succeeds {
+  claim if fails { identical(self, old self) }
+  claim if succeeds { @shows(result, :blank) and @leaves_others(old self, result) }
+  claim if succeeds {
     (old self).find(result) is none and not (old self).has_expired(result)
   }
+
+  claim succeeds == (layout.contains(area) and not (old self).overlaps(area))
+  claim if succeeds { @overlaps(area) }
 
   if not layout.contains(area) { fail :outside_layout }
   columns = column_bits(area)
@@ -119,9 +125,9 @@ pub inline fn Regions.open(edit self, area: Area, layout: Layout) -> Region fail
 }
 
 pub inline fn Regions.close(edit self, region: Region) fails Refusal {
-  tested claim if fails { identical(self, old self) }
-  tested claim fails == ((old self).find(region) is none)
-  tested claim if succeeds { @has_expired(region) and @leaves_others(old self, region) }
+  claim if fails { identical(self, old self) }
+  claim fails == ((old self).find(region) is none)
+  claim if succeeds { @has_expired(region) and @leaves_others(old self, region) }
 
   edit found = @find(region) else fail :unknown_region
   area = found.area()
@@ -132,10 +138,9 @@ pub inline fn Regions.close(edit self, region: Region) fails Refusal {
 
 // Replaces what a region shows.
 pub inline fn Regions.show(edit self, region: Region, content: Content) fails Refusal {
-  tested claim if fails { identical(self, old self) }
-  tested claim succeeds
-    == ((old self).find(region) is some(open) and content.fits(open.area().width))
-  tested claim if succeeds { @shows(region, content) and @leaves_others(old self, region) }
+  claim if fails { identical(self, old self) }
+  claim succeeds == ((old self).find(region) is some(open) and content.fits(open.area().width))
+  claim if succeeds { @shows(region, content) and @leaves_others(old self, region) }
 
   edit found = @find(region) else fail :unknown_region
   if not found.has_room_for(content) { fail :does_not_fit }
@@ -151,14 +156,14 @@ pub inline fn Regions.total(self, region: Region, points: Int) -> Int fails Refu
 
 // Adds to the number that a region shows, and returns the new number.
 pub inline fn Regions.add(edit self, region: Region, points: Int) -> Int fails Refusal {
-  tested claim if fails { identical(self, old self) }
-  tested claim if succeeds {
+  claim if fails { identical(self, old self) }
+  claim if succeeds {
     (old self).find(region) is some(open)
       and open.content is :number(score)
       and result == score + points
   }
 
-  tested claim if succeeds {
+  claim if succeeds {
     @shows(region, :number(result)) and @leaves_others(old self, region)
   }
 
@@ -168,7 +173,7 @@ pub inline fn Regions.add(edit self, region: Region, points: Int) -> Int fails R
 }
 
 pub inline fn Regions.content(self, region: Region) -> Content fails Refusal {
-  tested claim if succeeds { @shows(region, result) } else { @find(region) is none }
+  claim if succeeds { @shows(region, result) } else { @find(region) is none }
 
   (@find(region) else fail :unknown_region).content
 }
@@ -179,7 +184,15 @@ inline fn Regions.find(self, region: Region) -> edit Slot? {
 }
 
 // Returns a bit for each column that the area covers. The area has to be on the board.
-fn column_bits(area: Area) -> u64 { ((u64(1) << area.width) - 1) << area.column }
+fn column_bits(area: Area) -> u64 {
+  claim result != 0
+
+  ((u64(1) << area.width) - 1) << area.column
+}
+
+pub spec fn Regions.overlaps(self, area: Area) -> Bool {
+  (@covered[area.row] & column_bits(area)) != 0
+}
 
 pub spec fn Regions.shows(self, region: Region, content: Content) -> Bool {
   @find(region) is some(open) and open.content == content

@@ -65,6 +65,8 @@ pub type Shadow<D: Driver> {
   // The cue of the last blast that was confirmed. It's none until the first driver has started.
   confirmed_cue: Int? = none,
 }
+  // No handle of a crashed or half-restored driver is used to pass a call straight through.
+  claim @phase is :healthy or @handles.is_empty()
   // Only the application's own changes touch the record. No crash, replay or query does.
   claim every method except [set_brightness, set_layout, open, close, show, show_text, add] {
     identical(@record, old @record)
@@ -129,7 +131,7 @@ pub inline fn Shadow.show_text(edit self, region: Region, text: Str) fails Refus
 // Adds to the number that a region shows, and returns the total. The points may be negative.
 pub inline fn Shadow.add(edit self, region: Region, points: Int) -> Int fails Refusal {
   // The record counts the points once, whatever becomes of the driver.
-  tested claim if succeeds {
+  claim if succeeds {
     @record.regions.shows(region, :number(result))
       and (old @record).regions.shows(region, :number(result - points))
   }
@@ -202,6 +204,9 @@ pub fn Shadow.region_count(self) -> Int { @record.regions.count() }
 pub fn Shadow.queue_size(self) -> Int { @replay.calls_left + @queue.size + @blasts.size }
 
 fn Shadow.defer(edit self, change: Change) {
+  // A healthy driver has a handle for every open region, so nothing is deferred while it runs.
+  require @phase is not :healthy
+
   // A replay that hasn't begun will find this change in the record, unless it's superseded first.
   if @phase is :replaying { @queue.push_back(change) }
   @continue_recovery()
@@ -262,8 +267,10 @@ fn Shadow.continue_recovery(edit self) {
   }
 }
 
-// If the new driver is ready, queues the calls that will bring it up to the record.
+// If the new driver is ready, begins the replay that will bring it up to the record.
 fn Shadow.start_driver(edit self) fails Crash {
+  require @phase is :starting
+
   :ready(last_cue) = @driver.start() else return
 
   // The board may have been used before this Shadow was made. After the first start, the board's
@@ -275,6 +282,8 @@ fn Shadow.start_driver(edit self) fails Crash {
 }
 
 fn Shadow.drain_queue(edit self) fails Crash {
+  require @phase is :replaying
+
   for _ in 0..@pace {
     if @replay.next() is some(change) {
       @deliver(change)

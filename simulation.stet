@@ -44,7 +44,7 @@ pub type SimulatedDriver {
   is_running: Bool = false,
   loading_polls_left: Size = 0,
   faults: List<Fault>,
-  // The list is the caller's own, so it's walked and never copied.
+  // The list is walked in place, since moving it into a Deque would double its memory.
   next_fault: Size = 0,
   // How many calls will succeed before the next fault. It's 0 while the driver is stopped, so a
   // call begins with only one test.
