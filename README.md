@@ -65,28 +65,34 @@ The shadow panics if it refuses such a call.
    and a closed region's slot is reused, so the record's size follows the most regions ever open at
    once.
 2. After a crash, changes go only to the record, and horn blasts wait in a queue.
-3. The replacement resets the board, so it doesn't matter how far the interrupted call got. The
-   record is queued as calls, and new changes queue behind those. The blasts come last.
+3. The replacement resets the board, so it doesn't matter how far the interrupted call got. It's
+   sent a copy of the record as calls, and new changes queue behind those. The blasts come last.
 4. If the replacement dies too, the shadow goes back to step 2.
 
 A reset can't undo a blast, so each has a cue number, which the board sounds only once.
 
 ## Speed
 
-`stet build bench/main.stet -o tmp/bench` builds the benchmark. Each run is ten million mixed calls.
-These are the best times of eight, for one call, on one x86-64 core:
+`stet build bench/season.stet -o tmp/season` builds a season of matches: 200 million mixed calls on
+200 regions. On one x86-64 core a call takes 14.7 ns, or 14.9 ns with 20,000 crashes, and about 10 ns
+of that is the benchmark choosing its calls. Both runs together take 6 seconds and 0.7 MB of memory.
+
+bench/main.stet compares the shadow with a bare driver, on ten million calls. These are the best
+times of eight, for one call:
 
 | Open regions | Bare driver | Healthy shadow | With faults |
 |-|-|-|-|
-| 32 | 17 ns | 19 ns | 21 ns, with 10,000 crashes |
-| 4,096, a full board | 16 ns | 21 ns | 43 ns, with 2,000 crashes |
+| 32 | 8 ns | 9 ns | 10 ns, with 10,000 crashes |
+| 4,096, a full board | 8 ns | 10 ns | 19 ns, with 2,000 crashes |
 
-The whole benchmark takes under two seconds, and about 3 MB of memory.
+The simulated board draws its regions only when they're looked at. So calls are cheap, but with 200
+regions, `board.lines()` takes about 2 µs, and comparing two boards about 3 µs.
 
 ## What's proved
 
-- Sending the board any command twice in a row is the same as sending it once. A blast that's sent
-  again isn't heard again, whatever was sent in between, and a new cue is always heard.
+- Sending the board any command twice in a row is the same as sending it once. That includes those
+  by which the simulated driver opens, fills and closes a region. A blast that's sent again isn't
+  heard again, whatever was sent in between, and a new cue is always heard.
 - No crash, replay or query alters the record, and a successful `add` counts its points there
   exactly once.
 - In the record, a handle keeps its content while other regions are opened, changed and closed. Once
@@ -102,6 +108,7 @@ The whole benchmark takes under two seconds, and about 3 MB of memory.
   small.
 
 The tests compare a run with faults, a run without and a plain model. They try pairs of faults of
-every kind at each point of a short match, and random faults in long ones. The benchmark checks its
-answers and its final board against the bare driver's. Indexes and arithmetic that the compiler
-hasn't proved safe are checked at run time.
+every kind at each point of a short match, and random faults in long ones. They also compare the
+package with its untuned version, in tests/plain/, even in the middle of a recovery. The benchmarks
+check their answers and their final boards against a run without faults. Indexes and arithmetic that
+the compiler hasn't proved safe are checked at run time.
