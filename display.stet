@@ -70,6 +70,15 @@ const piece_size = 4
 inline fn inner_offset(size: Size) -> Int { size / 8 * piece_size }
 
 pub inline fn Label.new(text: Str) -> Label fails Refusal {
+  // Just printable ASCII is accepted, and the panels show it as it was given.
+  claim if not is_printable(text.bytes) {
+    fails :unprintable
+  } else if text.size > max_width {
+    fails :does_not_fit
+  } else {
+    succeeds and result.spells(text.bytes)
+  }
+
   if text.size > max_width { fail long_text_refusal(text) }
 
   (front, back) = if text.size >= piece_size {
@@ -88,6 +97,7 @@ fn long_text_refusal(text: Str) -> Refusal {
 
 inline fn pieces(bytes: [u8]) -> (u64, u64) {
   require piece_size <= bytes.size <= max_width
+  claim holds_pieces(result.0, result.1, bytes)
 
   (inner, last) = (inner_offset(bytes.size), bytes.size - piece_size)
   front = u64(bytes.load_le32(0)) | u64(bytes.load_le32(inner)) << 32
@@ -96,6 +106,9 @@ inline fn pieces(bytes: [u8]) -> (u64, u64) {
 }
 
 inline fn padded_pieces(bytes: [u8]) -> (u64, u64) {
+  require bytes.size < piece_size
+  claim holds_pieces(result.0, result.1, bytes)
+
   var piece: u64 = 0
   for i in 0..piece_size { piece |= u64(bytes.get(i) else ' ') << (8 * i) }
   (piece | piece << 32, piece | piece << 32)
@@ -104,6 +117,8 @@ inline fn padded_pieces(bytes: [u8]) -> (u64, u64) {
 // Returns 0 if all eight bytes are printable. Otherwise the lowest bad one sets its top bit, when
 // it's lowered by a space or raised by 1.
 inline fn unprintable_bits(bytes: u64) -> u64 {
+  claim (result == 0) == every i in 0..8 { 32 <= byte_of(bytes, i) <= 126 } by bits
+
   ((bytes -% 0x2020_2020_2020_2020) | (bytes +% 0x0101_0101_0101_0101)) & 0x8080_8080_8080_8080
 }
 
@@ -143,6 +158,9 @@ const powers_of_ten: List<Int> = List.filled_by(max_width + 1, n => 10.pow(n))
 internal fn number_limit(width: Width) -> Int { powers_of_ten[width] }
 
 pub inline fn Content.fits(self, width: Width) -> Bool {
+  // A number fits just when it prints in that many characters.
+  claim if self is :number(n) { result == (signed_decimal(n).size <= width) }
+
   match self {
     :blank => true
     // A minus sign takes a panel of its own.
@@ -154,6 +172,11 @@ pub inline fn Content.fits(self, width: Width) -> Bool {
 // Returns what each panel of a region shows. The glyphs after the first `width` are spaces.
 pub fn Content.glyphs(self, width: Width) -> Glyphs {
   require @fits(width)
+  claim match self {
+    :blank => every at in 0..max_width { result[at] == ' ' }
+    :number(n) => spells_number(result, width, n)
+    :text(label) => result == label.glyphs()
+  }
 
   match self {
     :blank => [' '; max_width]
@@ -163,8 +186,14 @@ pub fn Content.glyphs(self, width: Width) -> Glyphs {
 }
 
 fn number_glyphs(number: Int, width: Width) -> Glyphs {
+  proved require signed_decimal(number).size <= width
+  claim spells_number(result, width, number)
+
   var glyphs: Glyphs = [' '; max_width], rest = u64(number.abs()), at: Int = width
   loop {
+    invariant 0 <= at <= width and decimal(rest) + glyphs[at..width] == decimal(number.abs())
+    invariant every i in 0..max_width { at <= i < width or glyphs[i] == ' ' }
+
     at -= 1
     glyphs[at] = '0' + u8(rest % 10)
     rest /= 10
@@ -173,4 +202,48 @@ fn number_glyphs(number: Int, width: Width) -> Glyphs {
 
   if number < 0 { glyphs[at - 1] = '-' }
   glyphs
+}
+
+// Whether a number is printed at the right of a region, with spaces everywhere else.
+spec fn spells_number(glyphs: Glyphs, width: Width, number: Int) -> Bool {
+  start = width - signed_decimal(number).size
+  start >= 0
+    and glyphs[start..width] == signed_decimal(number)
+    and every at in 0..max_width { start <= at < width or glyphs[at] == ' ' }
+}
+
+internal spec fn is_printable(bytes: [u8]) -> Bool {
+  every byte in bytes { ' ' <= byte <= '~' }
+}
+
+// A text's character at some position, or a space if that's past its end.
+spec fn padded(bytes: [u8], at: Int) -> u8 {
+  if 0 <= at < bytes.size { bytes[at] } else { ' ' }
+}
+
+spec fn byte_of(word: u64, at: Int) -> u8 {
+  require 0 <= at < 8
+
+  u8.wrap(word >> (8 * at))
+}
+
+spec fn holds_piece(piece: u32, bytes: [u8], at: Int) -> Bool {
+  u8.wrap(piece) == padded(bytes, at)
+    and u8.wrap(piece >> 8) == padded(bytes, at + 1)
+    and u8.wrap(piece >> 16) == padded(bytes, at + 2)
+    and u8.wrap(piece >> 24) == padded(bytes, at + 3)
+}
+
+// Whether two words hold a text in the way that Label describes.
+spec fn holds_pieces(front: u64, back: u64, bytes: [u8]) -> Bool {
+  (inner, last) = (bytes.size / 8 * piece_size, max(bytes.size, piece_size) - piece_size)
+  holds_piece(u32.wrap(front), bytes, 0)
+    and holds_piece(u32(front >> 32), bytes, inner)
+    and holds_piece(u32.wrap(back), bytes, last - inner)
+    and holds_piece(u32(back >> 32), bytes, last)
+}
+
+// Whether the panels show just these characters, followed by spaces.
+internal spec fn Label.spells(self, bytes: [u8]) -> Bool {
+  @size == bytes.size and every at in 0..max_width { @glyphs()[at] == padded(bytes, at) }
 }

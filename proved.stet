@@ -1,8 +1,13 @@
 // Laws about several calls. This file is only here for its proofs, and users can't import it.
 
 import ./board { Board, Command }
-import ./display { Area, Content, Layout, Tone }
+import ./display { Area, Content, Label, Layout, Tone }
 import ./regions { Region, Regions }
+
+// A text that's accepted comes back as it went in.
+pub proof fn label_reads_back(text: Str) {
+  claim if Label(text) returns label { "{label}" == text }
+}
 
 // Sending a command twice leaves the board just as sending it once does.
 pub fn once_and_twice(take start: Board, command: Command) -> (Board, Board) {
