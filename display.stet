@@ -148,6 +148,15 @@ Content is Shown {
   }
 }
 
+internal spec fn Area.covers(self, row: Int, column: Int) -> Bool {
+  row == @row and @column <= column < @column + @width
+}
+
+// Whether two areas share a panel.
+internal spec fn Area.overlaps(self, other: Area) -> Bool {
+  @row == other.row and @column < other.column + other.width and other.column < @column + @width
+}
+
 pub fn Layout.contains(self, area: Area) -> Bool {
   area.row < @rows and area.column + area.width <= @columns
 }

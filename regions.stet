@@ -30,12 +30,15 @@ pub type Slot {
   // The stored limit is never stale, and the board can always draw the content.
   claim @number_limit == display.number_limit(Int(@width))
   claim @content.fits(Int(@width))
+  claim Int(@column) + @width <= display.max_columns
 
 type SmallRow = u8 where it < display.max_rows
 type SmallColumn = u8 where it < display.max_columns
 type SmallWidth = u8 where 1 <= it <= display.max_width
 
 inline fn Slot.new(serial: Serial, area: Area) -> Slot {
+  proved require area.column + area.width <= display.max_columns
+
   Slot {
     serial,
     number_limit: u64(display.number_limit(area.width)),
@@ -71,6 +74,22 @@ pub type Regions {
     every j in 0..i { @vacant_slots[i] != @vacant_slots[j] }
   }
   claim every slot in @slots { slot.serial < @next_serial }
+  // Every vacant slot is listed, so the count is right.
+  claim @slots.size - @vacant_slots.size == @slots.count(slot => slot.is_open())
+  // No two open regions share a panel.
+  claim every i in 0..@slots.size {
+    every j in 0..@slots.size {
+      if i != j and @slots[i].is_open() and @slots[j].is_open() {
+        not @slots[i].area().overlaps(@slots[j].area())
+      }
+    }
+  }
+  // A panel's bit is set just while an open region covers it.
+  claim every row in 0..display.max_rows {
+    every column in 0..display.max_columns {
+      has_bit(@covered[row], column) == @covers(row, column)
+    }
+  }
 
 pub fn Regions.new() -> Regions { Regions {} }
 
@@ -105,11 +124,17 @@ pub inline fn Regions.open(edit self, area: Area, layout: Layout) -> Region fail
     (old self).find(result) is none and not (old self).has_expired(result)
   }
 
-  claim succeeds == (layout.contains(area) and not (old self).overlaps(area))
-  claim if succeeds { @overlaps(area) }
+  claim if not layout.contains(area) {
+    fails :outside_layout
+  } else if (old self).overlaps(area) {
+    fails :overlap
+  } else {
+    succeeds and @find(result) is some(opened) and opened.area() == area
+  }
 
   if not layout.contains(area) { fail :outside_layout }
   columns = column_bits(area)
+  proof shares_a_bit(@covered[area.row], area)
   if (@covered[area.row] & columns) != 0 { fail :overlap }
 
   @covered[area.row] |= columns
@@ -126,7 +151,13 @@ pub inline fn Regions.open(edit self, area: Area, layout: Layout) -> Region fail
 
 pub inline fn Regions.close(edit self, region: Region) fails Refusal {
   claim if fails { identical(self, old self) }
-  claim fails == ((old self).find(region) is none)
+  claim if (old self).find(region) is some(open) {
+    // Its panels are free for another region.
+    succeeds and not @overlaps(open.area())
+  } else {
+    fails :unknown_region
+  }
+
   claim if succeeds { @has_expired(region) and @leaves_others(old self, region) }
 
   edit found = @find(region) else fail :unknown_region
@@ -185,13 +216,25 @@ inline fn Regions.find(self, region: Region) -> edit Slot? {
 
 // Returns a bit for each column that the area covers. The area has to be on the board.
 fn column_bits(area: Area) -> u64 {
-  claim result != 0
+  proved require area.column + area.width <= display.max_columns
+  claim never panics
+  claim every column in 0..64 { has_bit(result, column) == area.covers(area.row, column) }
 
   ((u64(1) << area.width) - 1) << area.column
 }
 
+proof fn shares_a_bit(word: u64, area: Area) {
+  require area.column + area.width <= display.max_columns
+  claim ((word & column_bits(area)) != 0)
+    == any column in 0..64 { area.covers(area.row, column) and has_bit(word, column) }
+}
+
+pub spec fn Regions.covers(self, row: Int, column: Int) -> Bool {
+  any slot in @slots { slot.is_open() and slot.area().covers(row, column) }
+}
+
 pub spec fn Regions.overlaps(self, area: Area) -> Bool {
-  (@covered[area.row] & column_bits(area)) != 0
+  any slot in @slots { slot.is_open() and slot.area().overlaps(area) }
 }
 
 pub spec fn Regions.shows(self, region: Region, content: Content) -> Bool {
