@@ -158,6 +158,11 @@ internal spec fn Area.overlaps(self, other: Area) -> Bool {
 }
 
 pub fn Layout.contains(self, area: Area) -> Bool {
+  // Every panel of the area is switched on.
+  claim result == every column in area.column..area.column + area.width {
+    area.row < @rows and column < @columns
+  }
+
   area.row < @rows and area.column + area.width <= @columns
 }
 

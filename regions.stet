@@ -105,13 +105,32 @@ pub fn Regions.count(self) -> Int { @slots.size - @vacant_slots.size }
 // Refuses a new layout that would leave out part of a region. They're all inside the current one,
 // so only a layout that shrinks needs a search.
 pub fn Regions.check_layout(self, current: Layout, wanted: Layout) fails Refusal {
+  claim if @is_inside(current) {
+    if @is_inside(wanted) { succeeds } else { fails :outside_layout }
+  }
+
   for row in wanted.rows..current.rows {
+    invariant every slot in @slots { not slot.is_open() or not wanted.rows <= slot.row < row }
+
+    proof has_a_bit_from(@covered[row], 0)
     if @covered[row] != 0 { fail :outside_layout }
   }
 
   if wanted.columns < current.columns {
     var columns_in_use: u64 = 0
-    for row in @covered { columns_in_use |= row }
+    for row, columns in @covered {
+      invariant every column in 0..64 {
+        has_bit(columns_in_use, column) == any done in 0..row { has_bit(@covered[done], column) }
+      }
+
+      columns_in_use |= columns
+    }
+
+    proof has_a_bit_from(columns_in_use, wanted.columns)
+    prove every slot in @slots {
+      if slot.is_open() { has_bit(@covered[slot.row], slot.column + slot.width - 1) }
+    }
+
     if columns_in_use.bit_width() > wanted.columns { fail :outside_layout }
   }
 }
@@ -227,6 +246,15 @@ proof fn shares_a_bit(word: u64, area: Area) {
   require area.column + area.width <= display.max_columns
   claim ((word & column_bits(area)) != 0)
     == any column in 0..64 { area.covers(area.row, column) and has_bit(word, column) }
+}
+
+proof fn has_a_bit_from(word: u64, first: Int) {
+  require 0 <= first <= 64
+  claim (word.bit_width() > first) == any column in first..64 { has_bit(word, column) }
+}
+
+pub spec fn Regions.is_inside(self, layout: Layout) -> Bool {
+  every slot in @slots { not slot.is_open() or layout.contains(slot.area()) }
 }
 
 pub spec fn Regions.covers(self, row: Int, column: Int) -> Bool {

@@ -44,6 +44,8 @@ type Record {
   layout: Layout = display.default_layout,
   regions: Regions = Regions(),
 }
+  // A change of layout relies on this, since it only checks the panels that it switches off.
+  claim @regions.is_inside(@layout)
 
 pub type Shadow<D: Driver> {
   pub readonly driver: D,
@@ -91,6 +93,12 @@ pub fn Shadow.set_brightness(edit self, level: Brightness) {
 
 // Refuses a layout that would leave out any part of an open region.
 pub fn Shadow.set_layout(edit self, layout: Layout) fails Refusal {
+  claim if (old @record).regions.is_inside(layout) {
+    succeeds and identical(@record, Record { ..old @record, layout })
+  } else {
+    fails :outside_layout
+  }
+
   @record.regions.check_layout(@record.layout, layout)
   @record.layout = layout
   if @phase is not :healthy { return @defer(:set_layout(layout)) }
