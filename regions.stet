@@ -189,7 +189,16 @@ pub inline fn Regions.close(edit self, region: Region) fails Refusal {
 // Replaces what a region shows.
 pub inline fn Regions.show(edit self, region: Region, content: Content) fails Refusal {
   claim if fails { identical(self, old self) }
-  claim succeeds == ((old self).find(region) is some(open) and content.fits(open.area().width))
+  claim if (old self).find(region) is some(open) {
+    if content.fits(open.area().width) {
+      succeeds and @find(region) is some(now) and now.area() == open.area()
+    } else {
+      fails :does_not_fit
+    }
+  } else {
+    fails :unknown_region
+  }
+
   claim if succeeds { @shows(region, content) and @leaves_others(old self, region) }
 
   edit found = @find(region) else fail :unknown_region
@@ -207,10 +216,18 @@ pub inline fn Regions.total(self, region: Region, points: Int) -> Int fails Refu
 // Adds to the number that a region shows, and returns the new number.
 pub inline fn Regions.add(edit self, region: Region, points: Int) -> Int fails Refusal {
   claim if fails { identical(self, old self) }
-  claim if succeeds {
-    (old self).find(region) is some(open)
-      and open.content is :number(score)
-      and result == score + points
+  claim if (old self).find(region) is some(open) {
+    if open.content is :number(score) {
+      if Int.of(score + points) is some(sum) and Content.number(sum).fits(open.area().width) {
+        succeeds and result == sum
+      } else {
+        fails :does_not_fit
+      }
+    } else {
+      fails :not_a_number
+    }
+  } else {
+    fails :unknown_region
   }
 
   claim if succeeds {
@@ -223,7 +240,11 @@ pub inline fn Regions.add(edit self, region: Region, points: Int) -> Int fails R
 }
 
 pub inline fn Regions.content(self, region: Region) -> Content fails Refusal {
-  claim if succeeds { @shows(region, result) } else { @find(region) is none }
+  claim if @find(region) is some(open) {
+    succeeds and result == open.content
+  } else {
+    fails :unknown_region
+  }
 
   (@find(region) else fail :unknown_region).content
 }
@@ -251,6 +272,32 @@ proof fn shares_a_bit(word: u64, area: Area) {
 proof fn has_a_bit_from(word: u64, first: Int) {
   require 0 <= first <= 64
   claim (word.bit_width() > first) == any column in first..64 { has_bit(word, column) }
+}
+
+// These three give what an edit would make of the regions, for claims that something does the same.
+pub spec fn Regions.after_open(self, area: Area, layout: Layout) -> (Regions, Region)
+    fails Refusal {
+  var next = self
+  region = next.open(area, layout)
+  (next, region)
+}
+
+pub spec fn Regions.after_close(self, region: Region) -> Regions fails Refusal {
+  var next = self
+  next.close(region)
+  next
+}
+
+pub spec fn Regions.after_show(self, region: Region, content: Content) -> Regions fails Refusal {
+  var next = self
+  next.show(region, content)
+  next
+}
+
+pub spec fn Regions.after_add(self, region: Region, points: Int) -> (Regions, Int) fails Refusal {
+  var next = self
+  total = next.add(region, points)
+  (next, total)
 }
 
 pub spec fn Regions.is_inside(self, layout: Layout) -> Bool {

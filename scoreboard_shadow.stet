@@ -86,6 +86,8 @@ pub fn Shadow.new(take driver: D, pace: Pace = 8) -> Shadow<D> {
 }
 
 pub fn Shadow.set_brightness(edit self, level: Brightness) {
+  claim identical(@record, Record { ..old @record, brightness: level })
+
   @record.brightness = level
   if @phase is not :healthy { return @defer(:set_brightness(level)) }
   @driver.set_brightness(level) catch Crash {} { @lose_driver() }
@@ -107,6 +109,13 @@ pub fn Shadow.set_layout(edit self, layout: Layout) fails Refusal {
 
 // Opens a blank region. It has to be inside the layout, and can't overlap another.
 pub fn Shadow.open(edit self, area: Area) -> Region fails Refusal {
+  spec expected = (old @record).regions.after_open(area, old @record.layout)
+
+  claim if expected fails refusal { fails refusal }
+  claim if expected returns (regions, opened) {
+    succeeds and result == opened and identical(@record, Record { ..old @record, regions })
+  }
+
   region = @record.regions.open(area, @record.layout)
   if @phase is :healthy {
     keep_handle(edit @handles, region.slot, allowed(() => @driver.open(area))) catch Crash {} {
@@ -121,23 +130,52 @@ pub fn Shadow.open(edit self, area: Area) -> Region fails Refusal {
 
 // Blanks a region, and frees its panels. Its handle is refused from then on.
 pub fn Shadow.close(edit self, region: Region) fails Refusal {
+  spec expected = (old @record).regions.after_close(region)
+
+  claim if expected fails refusal { fails refusal }
+  claim if expected returns regions {
+    succeeds and identical(@record, Record { ..old @record, regions })
+  }
+
   @record.regions.close(region)
   handle = @handles.get(region.slot) else return @defer(:close(region.slot))
   allowed(() => @driver.close(handle)) catch Crash {} { @lose_driver() }
 }
 
 pub inline fn Shadow.show(edit self, region: Region, content: Content) fails Refusal {
+  spec expected = (old @record).regions.after_show(region, content)
+
+  claim if expected fails refusal { fails refusal }
+  claim if expected returns regions {
+    succeeds and identical(@record, Record { ..old @record, regions })
+  }
+
   @record.regions.show(region, content)
   handle = @handles.get(region.slot) else return @defer(:show(region.slot, content))
   allowed(() => @driver.show(handle, content)) catch Crash {} { @lose_driver() }
 }
 
 pub inline fn Shadow.show_text(edit self, region: Region, text: Str) fails Refusal {
+  spec expected = (old @record).regions.after_show(region, :text(Label(text)))
+
+  claim if Label(text) fails refusal { fails refusal }
+  claim if Label(text) succeeds and expected fails refusal { fails refusal }
+  claim if Label(text) succeeds and expected returns regions {
+    succeeds and identical(@record, Record { ..old @record, regions })
+  }
+
   @show(region, :text(Label(text)))
 }
 
 // Adds to the number that a region shows, and returns the total. The points may be negative.
 pub inline fn Shadow.add(edit self, region: Region, points: Int) -> Int fails Refusal {
+  spec expected = (old @record).regions.after_add(region, points)
+
+  claim if expected fails refusal { fails refusal }
+  claim if expected returns (regions, sum) {
+    succeeds and result == sum and identical(@record, Record { ..old @record, regions })
+  }
+
   // The record counts the points once, whatever becomes of the driver.
   claim if succeeds {
     @record.regions.shows(region, :number(result))
