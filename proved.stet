@@ -1,8 +1,10 @@
 // Laws about several calls. This file is only here for its proofs, and users can't import it.
 
 import ./board { Board, Command }
-import ./display { Area, Content, Label, Layout, Tone }
-import ./regions { Region, Regions }
+import ./display { Area, Brightness, Content, Label, Layout, Refusal, Tone }
+import ./driver { Driver }
+import ./regions { Region }
+import ./scoreboard_shadow { Shadow }
 
 // A text that's accepted comes back as it went in.
 pub proof fn label_reads_back(text: Str) {
@@ -58,31 +60,86 @@ pub fn blasts_from_repeat(edit board: Board, cue: Int, tone: Tone, between: [Com
   board.blasts.size - heard
 }
 
-pub type Edit = open(Area, Layout) | close(Region) | show(Region, Content) | add(Region, Int)
+// Every call by which an application can change a Shadow.
+pub type Call =
+  | set_brightness(Brightness)
+  | set_layout(Layout)
+  | open(Area)
+  | close(Region)
+  | show(Region, Content)
+  | show_text(Region, Text)
+  | add(Region, Int)
+  | sound_horn(Tone)
+  | brightness
+  | layout
+  | content(Region)
+  | poll
 
-// A handle keeps its content until an edit names it, whatever happens to other regions.
-pub fn edit_others(edit record: Regions, kept: Region, content: Content, edits: [Edit]) {
-  claim if (old record).shows(kept, content) { record.shows(kept, content) }
+pub type Answer =
+  | done
+  | opened(Region)
+  | number(Int)
+  | layout(Layout)
+  | content(Content)
+  | refused(Refusal)
 
-  for change in edits {
-    if change is :close(named) | :show(named, _) | :add(named, _) and named == kept { continue }
-    apply(edit record, change)
+fn answer<D: Driver>(edit shadow: Shadow<D>, call: Call) -> Answer {
+  spec before = (old shadow).record.regions
+
+  claim every region: Region {
+    if before.lookup(region) is some(open) and not edits(call, region) {
+      shadow.record.regions.lookup(region) == open
+    }
   }
+
+  claim every region: Region {
+    if before.has_expired(region) { shadow.record.regions.has_expired(region) }
+  }
+
+  match call {
+    :set_brightness(level) => shadow.set_brightness(level)
+    :set_layout(layout) => shadow.set_layout(layout)
+    :open(area) => return :opened(shadow.open(area))
+    :close(region) => shadow.close(region)
+    :show(region, content) => shadow.show(region, content)
+    :show_text(region, text) => shadow.show_text(region, text)
+    :add(region, points) => return :number(shadow.add(region, points))
+    :sound_horn(tone) => shadow.sound_horn(tone)
+    :brightness => return :number(shadow.brightness())
+    :layout => return :layout(shadow.layout())
+    :content(region) => return :content(shadow.content(region))
+    // Its result says how a recovery is going, so it's meant to depend on the faults.
+    :poll => _ = shadow.poll()
+  } catch refusal {
+    return :refused(refusal)
+  }
+
+  :done
+}
+
+spec fn edits(call: Call, region: Region) -> Bool {
+  call is :close(named) | :show(named, _) | :show_text(named, _) | :add(named, _)
+    and named == region
+}
+
+// A handle keeps its area and its content until a call edits it, whatever happens to other
+// regions, to the layout and to the driver.
+pub fn edit_others<D: Driver>(edit shadow: Shadow<D>, kept: Region, calls: [Call]) {
+  claim if (old shadow).record.regions.lookup(kept) is some(open) {
+    calls.any(call => edits(call, kept)) or shadow.record.regions.lookup(kept) == open
+  }
+
+  for call in calls { _ = answer(edit shadow, call) }
 }
 
 // A closed region's handle never finds anything again.
-pub fn close_then_edit(edit record: Regions, closed: Region, edits: [Edit]) {
-  claim if succeeds { record.has_expired(closed) }
+pub fn close_then_edit<D: Driver>(edit shadow: Shadow<D>, closed: Region, calls: [Call]) {
+  claim if succeeds { shadow.record.regions.has_expired(closed) }
 
-  record.close(closed)
-  for change in edits { apply(edit record, change) }
-}
+  shadow.close(closed)
+  for call in calls {
+    invariant shadow.record.regions.has_expired(closed)
 
-fn apply(edit record: Regions, change: Edit) {
-  match change {
-    :open(area, layout) => _ = record.open(area, layout)
-    :close(region) => record.close(region)
-    :show(region, content) => record.show(region, content)
-    :add(region, points) => _ = record.add(region, points)
-  } catch _ {}  // The laws cover refused edits too.
+    _ = answer(edit shadow, call)
+  }
 }

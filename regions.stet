@@ -312,6 +312,11 @@ pub spec fn Regions.overlaps(self, area: Area) -> Bool {
   any slot in @slots { slot.is_open() and slot.area().overlaps(area) }
 }
 
+// The area and the content that a handle finds.
+pub spec fn Regions.lookup(self, region: Region) -> (Area, Content)? {
+  if @find(region) is some(open) { (open.area(), open.content) } else { none }
+}
+
 pub spec fn Regions.shows(self, region: Region, content: Content) -> Bool {
   @find(region) is some(open) and open.content == content
 }

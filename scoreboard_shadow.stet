@@ -39,10 +39,10 @@ pub type Phase =
 pub type Pace = Int where it >= 2
 
 // How the application believes that the board is set.
-type Record {
-  brightness: Brightness = display.default_brightness,
-  layout: Layout = display.default_layout,
-  regions: Regions = Regions(),
+internal type Record {
+  internal readonly brightness: Brightness = display.default_brightness,
+  internal readonly layout: Layout = display.default_layout,
+  internal readonly regions: Regions = Regions(),
 }
   // A change of layout relies on this, since it only checks the panels that it switches off.
   claim @regions.is_inside(@layout)
@@ -52,7 +52,7 @@ pub type Shadow<D: Driver> {
   pub readonly phase: Phase = :starting,
   pub readonly crash_count: Int = 0,
   pace: Pace,
-  record: Record = Record {},
+  internal readonly record: Record = Record {},
   // The current driver's handle for each slot of the record. It's empty unless the driver is
   // healthy, so the search for a handle also tests the phase.
   handles: List<D.Handle> = [],
