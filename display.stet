@@ -42,6 +42,17 @@ pub type Label { front: u64, back: u64, size: u8 } where size <= max_width
 // The characters for a run of panels, from the left.
 pub type Glyphs = [u8; max_width]
 
+// An open region, as claims describe it.
+pub spec data OpenRegion { area: Area, content: Content }
+
+// The region once some points have been added, or none if it has no number or no room for the
+// total.
+pub spec fn OpenRegion.plus(self, points: Int) -> OpenRegion? {
+  :number(score) = @content else return none
+  content = Content.number(try Int.of(score + points))
+  if content.fits(@area.width) { OpenRegion { ..self, content } } else { none }
+}
+
 // Why a call was refused. A refused call changes nothing.
 pub type Refusal =
   | unknown_region

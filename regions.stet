@@ -4,7 +4,7 @@
 // overwrites the old, and a closed region's slot is reused, so nothing here grows with the number
 // of calls.
 
-import ./display { Area, Content, Layout, Refusal }
+import ./display { Area, Content, Layout, OpenRegion, Refusal }
 
 // Refers to an open region. No serial is given out twice, so once the region has been closed, its
 // handle finds nothing, even after another region has taken the slot.
@@ -100,7 +100,11 @@ pub fn Regions.clear(edit self) {
   @covered.fill(0)
 }
 
-pub fn Regions.count(self) -> Int { @slots.size - @vacant_slots.size }
+pub fn Regions.count(self) -> Int {
+  claim result == @slots.count(slot => slot.is_open())
+
+  @slots.size - @vacant_slots.size
+}
 
 // Refuses a new layout that would leave out part of a region. They're all inside the current one,
 // so only a layout that shrinks needs a search.
@@ -312,9 +316,15 @@ pub spec fn Regions.overlaps(self, area: Area) -> Bool {
   any slot in @slots { slot.is_open() and slot.area().overlaps(area) }
 }
 
-// The area and the content that a handle finds.
-pub spec fn Regions.lookup(self, region: Region) -> (Area, Content)? {
-  if @find(region) is some(open) { (open.area(), open.content) } else { none }
+pub spec fn Slot.view(self) -> OpenRegion? {
+  if @is_open() { OpenRegion { area: @area(), content: @content } } else { none }
+}
+
+pub spec fn Regions.view(self) -> List<OpenRegion?> { @slots.map(slot => slot.view()) }
+
+// The region that a handle finds.
+pub spec fn Regions.lookup(self, region: Region) -> OpenRegion? {
+  if @find(region) is some(open) { open.view() } else { none }
 }
 
 pub spec fn Regions.shows(self, region: Region, content: Content) -> Bool {
