@@ -105,6 +105,7 @@ pub spec fn Replay.remaining(self) -> [Change] {
 
 // The calls for the regions from one slot on.
 spec fn region_calls(slots: [Slot], slot: Int) -> [Change] {
+  require slots.size <= Size.max_items()
   decreases slots.size - slot
 
   if not 0 <= slot < slots.size { return [] }

@@ -77,9 +77,21 @@ pub type Shadow<D: Driver> {
   claim every pub method {
     if fails { identical(self, old self) }
   }
+  // No crash or recovery loses a blast, repeats one or changes their order.
+  claim every pub method {
+    if (old self).is_sound() { @is_sound() and (old @heard()).is_prefix_of(@heard()) }
+  }
+  claim every pub method except [sound_horn] {
+    if (old self).is_sound() { @all_blasts() == old @all_blasts() }
+  }
 
 // Takes a driver that hasn't been started, and begins to start it, just as it would a replacement.
 pub fn Shadow.new(take driver: D, pace: Pace = 8) -> Shadow<D> {
+  claim identical(result.record, Record {})
+  claim if D.is_described {
+    result.is_sound() and result.all_blasts() == driver.board_horn().heard
+  }
+
   var shadow = Shadow { driver, pace }
   shadow.continue_recovery()
   shadow
@@ -195,6 +207,8 @@ pub inline fn Shadow.add(edit self, region: Region, points: Int) -> Int fails Re
 // During a recovery, the blast waits until the board is up to date, so that the crowd never hears
 // of a goal that it can't see.
 pub fn Shadow.sound_horn(edit self, tone: Tone) {
+  claim if (old self).is_sound() { @all_blasts() == old @all_blasts() + [tone] }
+
   if @phase is :healthy {
     @deliver_blast(tone) catch Crash {} {
       @lose_driver()
@@ -305,6 +319,8 @@ fn Shadow.lose_driver(edit self) {
 }
 
 fn Shadow.continue_recovery(edit self) {
+  claim if (old self).is_sound() { @carries_on_from(old self) }
+
   {
     if @phase is :starting { @start_driver() }
     if @phase is :replaying { @drain_queue() }
@@ -329,8 +345,11 @@ fn Shadow.start_driver(edit self) fails Crash {
 
 fn Shadow.drain_queue(edit self) fails Crash {
   require @phase is :replaying
+  claim if (old self).is_sound() { @carries_on_from(old self) }
 
   for _ in 0..@pace {
+    invariant if (old self).is_sound() { @carries_on_from(old self) }
+
     if @replay.next() is some(change) {
       @deliver(change)
     } else if @queue.pop_front() is some(change) {
@@ -346,4 +365,27 @@ fn Shadow.drain_queue(edit self) fails Crash {
     swap(edit @handles, edit @replay_handles)
     @blasts.shrink_to_fit()  // A long outage may have piled up any number.
   }
+}
+
+// What the shadow keeps true between calls, if its driver is described.
+internal spec fn Shadow.is_sound(self) -> Bool { D.is_described and @knows_the_cue() }
+
+spec fn Shadow.knows_the_cue(self) -> Bool {
+  confirmed = @confirmed_cue else return @phase is :starting
+  cue = @driver.board_horn().cue
+  (@phase is not :healthy or @blasts.size == 0)
+    and (cue == confirmed or cue == confirmed + 1 and @blasts.size > 0)
+}
+
+internal spec fn Shadow.heard(self) -> [Tone] { @driver.board_horn().heard }
+
+// The blasts that the crowd has heard, and then those that it's still owed.
+internal spec fn Shadow.all_blasts(self) -> [Tone] {
+  is_first_heard = @confirmed_cue is some(confirmed) and @driver.board_horn().cue > confirmed
+  @heard()
+    + if is_first_heard and @blasts.size > 0 { @blasts.items()[1..] } else { @blasts.items() }
+}
+
+spec fn Shadow.carries_on_from(self, before: Shadow<D>) -> Bool {
+  @is_sound() and @all_blasts() == before.all_blasts() and before.heard().is_prefix_of(@heard())
 }

@@ -5,7 +5,7 @@ pub module
 import random
 import ./board { Board }
 import ./display { Area, Brightness, Content, Layout, Refusal, Tone }
-import ./driver { Crash, Driver, Startup }
+import ./driver { Crash, Driver, Horn, Startup }
 import ./regions { Region }
 
 // Each start gives out handles that no earlier driver did, and refuses the old ones.
@@ -63,6 +63,9 @@ pub fn SimulatedDriver.faults_left(self) -> Size { @faults.size - @next_fault }
 
 pub SimulatedDriver is Driver {
   Handle = DriverHandle
+  is_described = true
+
+  spec fn board_horn(self) -> Horn { Horn { cue: @board.last_cue, heard: @board.blasts } }
 
   fn start(edit self) -> Startup fails Crash {
     if @loading_polls_left > 0 {

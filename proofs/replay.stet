@@ -3,7 +3,7 @@
 part of replay
 
 proof fn counts_region_calls(slots: [Slot], from: Int) {
-  require 0 <= from <= slots.size
+  require 0 <= from <= slots.size <= Size.max_items()
   decreases slots.size - from
   claim region_calls(slots, from).size
     == slots[from..].count(slot => slot.is_open())
