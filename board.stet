@@ -97,6 +97,10 @@ pub fn Board.lines(self) -> List<Text> {
   List.filled_by(@layout.rows, row => panels[row * row_size..][..@layout.columns].utf8_lossy())
 }
 
+internal spec fn Board.shows_only_regions(self) -> Bool {
+  @background == blank_panels and @regions.is_inside(@layout)
+}
+
 fn Board.panels(self) -> Panels {
   var panels = copy @background
   draw_regions(edit panels, @regions)

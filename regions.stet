@@ -31,6 +31,7 @@ pub type Slot {
   claim @number_limit == display.number_limit(Int(@width))
   claim @content.fits(Int(@width))
   claim Int(@column) + @width <= display.max_columns
+  claim @serial >= vacant
 
 type SmallRow = u8 where it < display.max_rows
 type SmallColumn = u8 where it < display.max_columns
@@ -157,8 +158,14 @@ pub inline fn Regions.open(edit self, area: Area, layout: Layout) -> Region fail
 
   if not layout.contains(area) { fail :outside_layout }
   columns = column_bits(area)
-  proof shares_a_bit(@covered[area.row], area)
+  proof bits_find_overlaps(self, area)
   if (@covered[area.row] & columns) != 0 { fail :overlap }
+
+  prove every slot in @slots {
+    if slot.is_open() {
+      not slot.area().overlaps(area) and not area.overlaps(slot.area())
+    }
+  }
 
   @covered[area.row] |= columns
   serial = @next_serial
@@ -273,6 +280,18 @@ proof fn shares_a_bit(word: u64, area: Area) {
     == any column in 0..64 { area.covers(area.row, column) and has_bit(word, column) }
 }
 
+proof fn bits_find_overlaps(regions: Regions, area: Area) {
+  require area.column + area.width <= display.max_columns
+  claim ((regions.covered[area.row] & column_bits(area)) != 0) == regions.overlaps(area)
+
+  shares_a_bit(regions.covered[area.row], area)
+  prove every slot in regions.slots {
+    if slot.is_open() and slot.area().overlaps(area) {
+      has_bit(regions.covered[area.row], max(Int(slot.column), area.column))
+    }
+  }
+}
+
 proof fn has_a_bit_from(word: u64, first: Int) {
   require 0 <= first <= 64
   claim (word.bit_width() > first) == any column in first..64 { has_bit(word, column) }
@@ -321,6 +340,12 @@ pub spec fn Slot.view(self) -> OpenRegion? {
 }
 
 pub spec fn Regions.view(self) -> List<OpenRegion?> { @slots.map(slot => slot.view()) }
+
+pub spec fn Regions.handle_at(self, slot: Size) -> Region {
+  require slot < @slots.size and @slots[slot].is_open()
+
+  Region { slot, serial: @slots[slot].serial }
+}
 
 // The region that a handle finds.
 pub spec fn Regions.lookup(self, region: Region) -> OpenRegion? {

@@ -4,8 +4,8 @@ pub module
 
 import random
 import ./board { Board }
-import ./display { Area, Brightness, Content, Layout, Refusal, Tone }
-import ./driver { Crash, Driver, Horn, Startup }
+import ./display { Area, Brightness, Content, Layout, OpenRegion, Refusal, Tone }
+import ./driver { Crash, Driver, Horn, Settings, Startup }
 import ./regions { Region }
 
 // Each start gives out handles that no earlier driver did, and refuses the old ones.
@@ -67,6 +67,15 @@ pub SimulatedDriver is Driver {
 
   spec fn board_horn(self) -> Horn { Horn { cue: @board.last_cue, heard: @board.blasts } }
 
+  spec fn board_settings(self) -> Settings? {
+    if not (@is_running and @board.shows_only_regions()) { return none }
+    Settings { brightness: @board.brightness, layout: @board.layout }
+  }
+
+  spec fn board_region(self, handle: DriverHandle) -> OpenRegion? {
+    @board.regions.lookup(handle.region)
+  }
+
   fn start(edit self) -> Startup fails Crash {
     if @loading_polls_left > 0 {
       @loading_polls_left -= 1
@@ -91,6 +100,7 @@ pub SimulatedDriver is Driver {
   }
 
   fn set_layout(edit self, layout: Layout) fails Crash | Refusal {
+    proof has_a_handle_for_each_region(self)
     @call((edit board) => {
       board.regions.check_layout(board.layout, layout)
       board.execute(:set_layout(layout))
@@ -98,6 +108,7 @@ pub SimulatedDriver is Driver {
   }
 
   inline fn open(edit self, area: Area) -> DriverHandle fails Crash | Refusal {
+    proof has_a_handle_for_each_region(self)
     DriverHandle { region: @call((edit board) => board.open(area)) }
   }
 
@@ -178,5 +189,18 @@ inline fn SimulatedDriver.scribble(edit self) {
   for row in 0..display.max_rows {
     area = Area { row, column: row, width: display.max_width }
     @board.execute(:write(area, ['#'; display.max_width]))
+  }
+}
+
+internal spec fn SimulatedDriver.handle_at(self, slot: Size) -> DriverHandle {
+  require slot < @board.regions.slots.size and @board.regions.slots[slot].is_open()
+
+  DriverHandle { region: @board.regions.handle_at(slot) }
+}
+
+// So what holds of the region behind every handle holds of every region on the board.
+internal proof fn has_a_handle_for_each_region(driver: SimulatedDriver) {
+  claim every slot, region in driver.board.regions.slots {
+    if region.is_open() { driver.board_region(driver.handle_at(slot)) == region.view() }
   }
 }
