@@ -5,6 +5,7 @@
 // of calls.
 
 import ./display { Area, Content, Layout, OpenRegion, Refusal }
+import ./state { placed }
 
 // Refers to an open region. No serial is given out twice, so once the region has been closed, its
 // handle finds nothing, even after another region has taken the slot.
@@ -156,6 +157,12 @@ pub inline fn Regions.open(edit self, area: Area, layout: Layout) -> Region fail
     succeeds and @find(result) is some(opened) and opened.area() == area
   }
 
+  claim if succeeds {
+    result.slot <= old @slots.size
+      and (result.slot == old @slots.size or not (old @slots)[result.slot].is_open())
+      and @view() == placed(old @view(), result.slot, OpenRegion { area, content: :blank })
+  }
+
   if not layout.contains(area) { fail :outside_layout }
   columns = column_bits(area)
   proof bits_find_overlaps(self, area)
@@ -189,6 +196,7 @@ pub inline fn Regions.close(edit self, region: Region) fails Refusal {
   }
 
   claim if succeeds { @has_expired(region) and @leaves_others(old self, region) }
+  claim if succeeds { @view() == placed(old @view(), region.slot, none) }
 
   edit found = @find(region) else fail :unknown_region
   area = found.area()
@@ -211,6 +219,7 @@ pub inline fn Regions.show(edit self, region: Region, content: Content) fails Re
   }
 
   claim if succeeds { @shows(region, content) and @leaves_others(old self, region) }
+  claim if succeeds { @view() == placed(old @view(), region.slot, @lookup(region)) }
 
   edit found = @find(region) else fail :unknown_region
   if not found.has_room_for(content) { fail :does_not_fit }
@@ -244,6 +253,8 @@ pub inline fn Regions.add(edit self, region: Region, points: Int) -> Int fails R
   claim if succeeds {
     @shows(region, :number(result)) and @leaves_others(old self, region)
   }
+
+  claim if succeeds { @view() == placed(old @view(), region.slot, @lookup(region)) }
 
   total = @total(region, points)
   @show(region, :number(total))

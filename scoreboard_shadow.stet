@@ -12,10 +12,13 @@
 
 pub module
 
+part soundness
+
 import ./display
-import ./driver { Crash, Driver }
+import ./driver { Crash, Driver, Settings }
 import ./regions { Regions }
 import ./replay { Change, Replay }
+import ./state { State, leads_to }
 
 pub type Area = display.Area
 pub type Brightness = display.Brightness
@@ -66,6 +69,8 @@ pub type Shadow<D: Driver> {
   blasts: Deque<Tone> = Deque(),
   // The cue of the last blast that was confirmed. It's none until the first driver has started.
   confirmed_cue: Int? = none,
+  // During a replay, how the driver has set the board so far.
+  sent: ProofOnly<State> = proof_only(state.after_reset(0)),
 }
   // No handle of a crashed or half-restored driver is used to pass a call straight through.
   claim @phase is :healthy or @handles.is_empty()
@@ -77,7 +82,8 @@ pub type Shadow<D: Driver> {
   claim every pub method {
     if fails { identical(self, old self) }
   }
-  // No crash or recovery loses a blast, repeats one or changes their order.
+  // No crash or recovery leaves a healthy driver behind the record, and none loses a blast, repeats
+  // one or changes their order.
   claim every pub method {
     if (old self).is_sound() { @is_sound() and (old @heard()).is_prefix_of(@heard()) }
   }
@@ -101,6 +107,7 @@ pub fn Shadow.set_brightness(edit self, level: Brightness) {
   claim identical(@record, Record { ..old @record, brightness: level })
 
   @record.brightness = level
+  proof queues_last(old self, :set_brightness(level), @record)
   if @phase is not :healthy { return @defer(:set_brightness(level)) }
   @driver.set_brightness(level) catch Crash {} { @lose_driver() }
 }
@@ -115,6 +122,7 @@ pub fn Shadow.set_layout(edit self, layout: Layout) fails Refusal {
 
   @record.regions.check_layout(@record.layout, layout)
   @record.layout = layout
+  proof queues_last(old self, :set_layout(layout), @record)
   if @phase is not :healthy { return @defer(:set_layout(layout)) }
   allowed(() => @driver.set_layout(layout)) catch Crash {} { @lose_driver() }
 }
@@ -129,6 +137,7 @@ pub fn Shadow.open(edit self, area: Area) -> Region fails Refusal {
   }
 
   region = @record.regions.open(area, @record.layout)
+  proof queues_last(old self, :open(region.slot, area), @record)
   if @phase is :healthy {
     keep_handle(edit @handles, region.slot, allowed(() => @driver.open(area))) catch Crash {} {
       @lose_driver()
@@ -150,6 +159,7 @@ pub fn Shadow.close(edit self, region: Region) fails Refusal {
   }
 
   @record.regions.close(region)
+  proof queues_last(old self, :close(region.slot), @record)
   handle = @handles.get(region.slot) else return @defer(:close(region.slot))
   allowed(() => @driver.close(handle)) catch Crash {} { @lose_driver() }
 }
@@ -163,6 +173,7 @@ pub inline fn Shadow.show(edit self, region: Region, content: Content) fails Ref
   }
 
   @record.regions.show(region, content)
+  proof queues_last(old self, :show(region.slot, content), @record)
   handle = @handles.get(region.slot) else return @defer(:show(region.slot, content))
   allowed(() => @driver.show(handle, content)) catch Crash {} { @lose_driver() }
 }
@@ -195,6 +206,7 @@ pub inline fn Shadow.add(edit self, region: Region, points: Int) -> Int fails Re
   }
 
   total = @record.regions.add(region, points)
+  proof queues_last(old self, :add(region.slot, points), @record)
   if @handles.get(region.slot) is some(handle) {
     _ = allowed(() => @driver.add(handle, points)) catch Crash {} { @lose_driver() }
   } else {
@@ -221,6 +233,8 @@ pub fn Shadow.sound_horn(edit self, tone: Tone) {
 }
 
 pub fn Shadow.brightness(edit self) -> Brightness {
+  claim if (old self).is_sound() { result == @record.brightness }
+
   if @phase is not :healthy {
     @continue_recovery()
   } else {
@@ -231,6 +245,8 @@ pub fn Shadow.brightness(edit self) -> Brightness {
 }
 
 pub fn Shadow.layout(edit self) -> Layout {
+  claim if (old self).is_sound() { result == @record.layout }
+
   if @phase is not :healthy {
     @continue_recovery()
   } else {
@@ -241,6 +257,12 @@ pub fn Shadow.layout(edit self) -> Layout {
 }
 
 pub inline fn Shadow.content(edit self, region: Region) -> Content fails Refusal {
+  claim if @record.regions.lookup(region) is some(open) {
+    succeeds and (result == open.content or not (old self).is_sound())
+  } else {
+    fails :unknown_region
+  }
+
   _ = @record.regions.content(region)
   if @handles.get(region.slot) is some(handle) {
     { return allowed(() => @driver.content(handle)) } catch Crash {} { @lose_driver() }
@@ -254,6 +276,8 @@ pub inline fn Shadow.content(edit self, region: Region) -> Content fails Refusal
 // Call this when the application is idle. It does a few steps of a recovery, or else checks that
 // the driver is still there. It returns true if the driver is running and the board is up to date.
 pub fn Shadow.poll(edit self) -> Bool {
+  claim result == (@phase is :healthy)
+
   _ = @brightness()
   @phase is :healthy
 }
@@ -266,6 +290,7 @@ pub fn Shadow.queue_size(self) -> Int { @replay.calls_left + @queue.size + @blas
 fn Shadow.defer(edit self, change: Change) {
   // A healthy driver has a handle for every open region, so nothing is deferred while it runs.
   require @phase is not :healthy
+  claim if (old self).is_sound_but_for([change]) { @carries_on_from(old self) }
 
   // A replay that hasn't begun will find this change in the record, unless it's superseded first.
   if @phase is :replaying { @queue.push_back(change) }
@@ -273,6 +298,20 @@ fn Shadow.defer(edit self, change: Change) {
 }
 
 inline fn Shadow.deliver(edit self, change: Change) fails Crash {
+  claim identical(self, Shadow {
+    ..old self,
+    driver: @driver,
+    replay_handles: @replay_handles,
+    sent: @sent,
+  })
+
+  claim @driver.board_horn() == old @driver.board_horn()
+  claim if mirrors(old @driver, old @replay_handles, old @sent)
+      and (old @sent).allows(change)
+      and succeeds {
+    @sent == (old @sent).after(change) and mirrors(@driver, @replay_handles, @sent)
+  }
+
   match change {
     :set_brightness(level) => @driver.set_brightness(level)
     :set_layout(layout) => @driver.set_layout(layout)
@@ -283,6 +322,8 @@ inline fn Shadow.deliver(edit self, change: Change) fails Crash {
   } catch Refusal(refusal) {
     wrongly_refused(refusal)
   }
+
+  @sent = proof_only(@sent.after(change))
 }
 
 fn Shadow.deliver_blast(edit self, tone: Tone) fails Crash {
@@ -293,6 +334,11 @@ fn Shadow.deliver_blast(edit self, tone: Tone) fails Crash {
 
 // A vacant slot may hold any handle, since nothing is sent for it until it's opened again.
 inline fn keep_handle<Handle: Plain>(edit handles: List<Handle>, slot: Size, handle: Handle) {
+  claim handles.size == max(old handles.size, slot + 1) and identical(handles[slot], handle)
+  claim every other in 0..old handles.size {
+    other == slot or identical(handles[other], (old handles)[other])
+  }
+
   while handles.size <= slot { handles.push(handle) }
   handles[slot] = handle
 }
@@ -332,6 +378,7 @@ fn Shadow.continue_recovery(edit self) {
 // If the new driver is ready, begins the replay that will bring it up to the record.
 fn Shadow.start_driver(edit self) fails Crash {
   require @phase is :starting
+  claim if (old self).is_sound() { @carries_on_from(old self) }
 
   :ready(last_cue) = @driver.start() else return
 
@@ -340,12 +387,13 @@ fn Shadow.start_driver(edit self) fails Crash {
   if @confirmed_cue is none { @confirmed_cue = last_cue }
 
   @replay.begin(@record.layout, @record.brightness, @record.regions)
+  @sent = proof_only(state.after_reset(@record.regions.slots.size))
   @phase = :replaying
 }
 
 fn Shadow.drain_queue(edit self) fails Crash {
   require @phase is :replaying
-  claim if (old self).is_sound() { @carries_on_from(old self) }
+  claim if (old self).is_sound() { @keeps_blasts_of(old self) and (fails or @is_sound()) }
 
   for _ in 0..@pace {
     invariant if (old self).is_sound() { @carries_on_from(old self) }
@@ -365,27 +413,4 @@ fn Shadow.drain_queue(edit self) fails Crash {
     swap(edit @handles, edit @replay_handles)
     @blasts.shrink_to_fit()  // A long outage may have piled up any number.
   }
-}
-
-// What the shadow keeps true between calls, if its driver is described.
-internal spec fn Shadow.is_sound(self) -> Bool { D.is_described and @knows_the_cue() }
-
-spec fn Shadow.knows_the_cue(self) -> Bool {
-  confirmed = @confirmed_cue else return @phase is :starting
-  cue = @driver.board_horn().cue
-  (@phase is not :healthy or @blasts.size == 0)
-    and (cue == confirmed or cue == confirmed + 1 and @blasts.size > 0)
-}
-
-internal spec fn Shadow.heard(self) -> [Tone] { @driver.board_horn().heard }
-
-// The blasts that the crowd has heard, and then those that it's still owed.
-internal spec fn Shadow.all_blasts(self) -> [Tone] {
-  is_first_heard = @confirmed_cue is some(confirmed) and @driver.board_horn().cue > confirmed
-  @heard()
-    + if is_first_heard and @blasts.size > 0 { @blasts.items()[1..] } else { @blasts.items() }
-}
-
-spec fn Shadow.carries_on_from(self, before: Shadow<D>) -> Bool {
-  @is_sound() and @all_blasts() == before.all_blasts() and before.heard().is_prefix_of(@heard())
 }

@@ -77,3 +77,12 @@ pub spec fn leads_to(start: State, changes: [Change], goal: State) -> Bool {
   first = changes.first() else return start == goal
   start.allows(first) and leads_to(start.after(first), changes[1..], goal)
 }
+
+pub proof fn leads_further(start: State, changes: [Change], goal: State, next: Change) {
+  decreases changes.size
+  claim if leads_to(start, changes, goal) and goal.allows(next) {
+    leads_to(start, changes + [next], goal.after(next))
+  }
+
+  if changes.first() is some(first) { leads_further(start.after(first), changes[1..], goal, next) }
+}

@@ -1,0 +1,90 @@
+// What a Shadow keeps true between calls, which is how its record, its queue and its driver agree.
+// Only proofs use this.
+
+part of scoreboard_shadow
+
+// A new Shadow is sound if its driver is described, and every call keeps it so.
+internal spec fn Shadow.is_sound(self) -> Bool { @is_sound_but_for([]) }
+
+// The same, partway through a call, when the record has some changes that haven't been passed on.
+spec fn Shadow.is_sound_but_for(self, held: [Change]) -> Bool {
+  D.is_described and @knows_the_cue() and match @phase {
+    :starting => @replay.calls_left == 0 and @queue.size == 0
+    :replaying => mirrors(@driver, @replay_handles, @sent)
+      and leads_to(@sent, @pending() + held, @record.state())
+    :healthy =>
+      mirrors(@driver, @handles, @record.state()) and @replay.calls_left == 0 and @queue.size == 0
+  }
+}
+
+internal spec fn Record.state(self) -> State {
+  State { brightness: @brightness, layout: @layout, slots: @regions.view() }
+}
+
+// The changes that a replacement has yet to be sent.
+spec fn Shadow.pending(self) -> [Change] { @replay.remaining() + @queue.items() }
+
+// Whether a driver is running, and its board is set just as the state says. Each open slot has a
+// handle of its own, and the board has no other region.
+internal spec fn mirrors<D: Driver>(driver: D, handles: [D.Handle], state: State) -> Bool {
+  slot_count = state.slots.size
+  driver.board_settings() == Settings { brightness: state.brightness, layout: state.layout }
+    and (every slot in 0..slot_count {
+      if state.slots[slot] is some(open) {
+        slot < handles.size and driver.board_region(handles[slot]) == open
+      }
+    })
+    and (every i in 0..slot_count {
+      every j in 0..slot_count {
+        if i != j and state.slots[i] is not none and state.slots[j] is not none {
+          not identical(handles[i], handles[j])
+        }
+      }
+    })
+    and every handle: D.Handle {
+      driver.board_region(handle) is none or any slot in 0..slot_count {
+        state.slots[slot] is not none and identical(handles[slot], handle)
+      }
+    }
+}
+
+spec fn Shadow.knows_the_cue(self) -> Bool {
+  confirmed = @confirmed_cue else return @phase is :starting
+  cue = @driver.board_horn().cue
+  (@phase is not :healthy or @blasts.size == 0)
+    and (cue == confirmed or cue == confirmed + 1 and @blasts.size > 0)
+}
+
+internal spec fn Shadow.heard(self) -> [Tone] { @driver.board_horn().heard }
+
+// The blasts that the crowd has heard, and then those that it's still owed.
+internal spec fn Shadow.all_blasts(self) -> [Tone] {
+  is_first_heard = @confirmed_cue is some(confirmed) and @driver.board_horn().cue > confirmed
+  @heard()
+    + if is_first_heard and @blasts.size > 0 { @blasts.items()[1..] } else { @blasts.items() }
+}
+
+spec fn Shadow.carries_on_from(self, before: Shadow<D>) -> Bool {
+  @is_sound() and @keeps_blasts_of(before)
+}
+
+spec fn Shadow.keeps_blasts_of(self, before: Shadow<D>) -> Bool {
+  @knows_the_cue()
+    and @all_blasts() == before.all_blasts()
+    and before.heard().is_prefix_of(@heard())
+}
+
+// Whether the rules allowed a change, and it's all that the record has had done to it.
+spec fn Record.follows(self, before: Record, change: Change) -> Bool {
+  before.state().allows(change) and @state() == before.state().after(change)
+}
+
+// Once the record has taken a change, the end of the queue is the right place for it.
+proof fn queues_last<D: Driver>(before: Shadow<D>, change: Change, record: Record) {
+  require record.follows(before.record, change)
+  claim if before.is_sound() and before.phase is :replaying {
+    leads_to(before.sent, before.pending() + [change], record.state())
+  }
+
+  state.leads_further(before.sent, before.pending(), before.record.state(), change)
+}
