@@ -107,7 +107,7 @@ pub fn Shadow.set_brightness(edit self, level: Brightness) {
   claim identical(@record, Record { ..old @record, brightness: level })
 
   @record.brightness = level
-  proof queues_last(old self, :set_brightness(level), @record)
+  proof can_pass_on(old self, :set_brightness(level), @record)
   if @phase is not :healthy { return @defer(:set_brightness(level)) }
   @driver.set_brightness(level) catch Crash {} { @lose_driver() }
 }
@@ -122,7 +122,7 @@ pub fn Shadow.set_layout(edit self, layout: Layout) fails Refusal {
 
   @record.regions.check_layout(@record.layout, layout)
   @record.layout = layout
-  proof queues_last(old self, :set_layout(layout), @record)
+  proof can_pass_on(old self, :set_layout(layout), @record)
   if @phase is not :healthy { return @defer(:set_layout(layout)) }
   allowed(() => @driver.set_layout(layout)) catch Crash {} { @lose_driver() }
 }
@@ -137,7 +137,7 @@ pub fn Shadow.open(edit self, area: Area) -> Region fails Refusal {
   }
 
   region = @record.regions.open(area, @record.layout)
-  proof queues_last(old self, :open(region.slot, area), @record)
+  proof can_pass_on(old self, :open(region.slot, area), @record)
   if @phase is :healthy {
     keep_handle(edit @handles, region.slot, allowed(() => @driver.open(area))) catch Crash {} {
       @lose_driver()
@@ -159,7 +159,7 @@ pub fn Shadow.close(edit self, region: Region) fails Refusal {
   }
 
   @record.regions.close(region)
-  proof queues_last(old self, :close(region.slot), @record)
+  proof can_pass_on(old self, :close(region.slot), @record)
   handle = @handles.get(region.slot) else return @defer(:close(region.slot))
   allowed(() => @driver.close(handle)) catch Crash {} { @lose_driver() }
 }
@@ -173,7 +173,7 @@ pub inline fn Shadow.show(edit self, region: Region, content: Content) fails Ref
   }
 
   @record.regions.show(region, content)
-  proof queues_last(old self, :show(region.slot, content), @record)
+  proof can_pass_on(old self, :show(region.slot, content), @record)
   handle = @handles.get(region.slot) else return @defer(:show(region.slot, content))
   allowed(() => @driver.show(handle, content)) catch Crash {} { @lose_driver() }
 }
@@ -206,7 +206,7 @@ pub inline fn Shadow.add(edit self, region: Region, points: Int) -> Int fails Re
   }
 
   total = @record.regions.add(region, points)
-  proof queues_last(old self, :add(region.slot, points), @record)
+  proof can_pass_on(old self, :add(region.slot, points), @record)
   if @handles.get(region.slot) is some(handle) {
     _ = allowed(() => @driver.add(handle, points)) catch Crash {} { @lose_driver() }
   } else {
@@ -312,6 +312,8 @@ inline fn Shadow.deliver(edit self, change: Change) fails Crash {
     @sent == (old @sent).after(change) and mirrors(@driver, @replay_handles, @sent)
   }
 
+  // There's a handle for the change, and the driver has to accept it, so nothing here panics.
+  proof mirror_accepts(@driver, @replay_handles, @sent, change)
   match change {
     :set_brightness(level) => @driver.set_brightness(level)
     :set_layout(layout) => @driver.set_layout(layout)

@@ -79,12 +79,43 @@ spec fn Record.follows(self, before: Record, change: Change) -> Bool {
   before.state().allows(change) and @state() == before.state().after(change)
 }
 
-// Once the record has taken a change, the end of the queue is the right place for it.
-proof fn queues_last<D: Driver>(before: Shadow<D>, change: Change, record: Record) {
+// Once the record has taken a change, it can join the end of the queue during a replay, and a
+// healthy driver has to accept it.
+proof fn can_pass_on<D: Driver>(before: Shadow<D>, change: Change, record: Record) {
   require record.follows(before.record, change)
   claim if before.is_sound() and before.phase is :replaying {
     leads_to(before.sent, before.pending() + [change], record.state())
   }
 
+  claim if before.is_sound() and before.phase is :healthy {
+    accepts(before.driver, before.handles, change)
+  }
+
+  if before.is_sound() and before.phase is :healthy {
+    mirror_accepts(before.driver, before.handles, before.record.state(), change)
+  }
+
   state.leads_further(before.sent, before.pending(), before.record.state(), change)
+}
+
+// Whether there's a handle for a change, and the driver has claimed that it won't refuse it.
+spec fn accepts<D: Driver>(current: D, handles: [D.Handle], change: Change) -> Bool {
+  current.board_settings() is not none and match change {
+    :set_brightness(_) => true
+    :set_layout(layout) => driver.all_fit_in(current, layout)
+    :open(_, area) => driver.has_room_for(current, area)
+    :close(slot) => slot < handles.size and current.board_region(handles[slot]) is not none
+    :show(slot, content) => slot < handles.size
+      and current.board_region(handles[slot]) is some(open)
+      and content.fits(open.area.width)
+    :add(slot, points) => slot < handles.size
+      and current.board_region(handles[slot]) is some(open)
+      and open.plus(points) is not none
+  }
+}
+
+proof fn mirror_accepts<D: Driver>(current: D, handles: [D.Handle], state: State, change: Change) {
+  claim if mirrors(current, handles, state) and state.allows(change) {
+    accepts(current, handles, change)
+  }
 }
