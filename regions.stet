@@ -163,6 +163,9 @@ pub inline fn Regions.open(edit self, area: Area, layout: Layout) -> Region fail
       and @view() == placed(old @view(), result.slot, OpenRegion { area, content: :blank })
   }
 
+  // A slot is only added if all the others are in use.
+  claim @slots.size == max(old @slots.size, @count())
+
   if not layout.contains(area) { fail :outside_layout }
   columns = column_bits(area)
   proof bits_find_overlaps(self, area)

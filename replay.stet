@@ -19,13 +19,18 @@ pub type Change =
   | show(Size, Content)
   | add(Size, Int)
 
+// Whether a change opens no slot at or above a limit.
+pub spec fn Change.stays_below(self, limit: Int) -> Bool {
+  if self is :open(slot, _) { slot < limit } else { true }
+}
+
 // The layout has to come before the regions, which may not fit the default one.
 type Stage = layout | brightness | open | show
 
 pub type Replay {
   layout: Layout = display.default_layout,
   brightness: Brightness = display.default_brightness,
-  slots: List<Slot> = [],
+  pub readonly slots: List<Slot> = [],
   // The next call, and the slot at which to look for its region.
   stage: Stage = :layout,
   slot: Size = 0,
@@ -48,6 +53,8 @@ pub fn Replay.begin(edit self, layout: Layout, brightness: Brightness, live: Reg
     })
   }
 
+  claim @slots == live.slots and 2 <= @calls_left <= 2 + 2 * live.count()
+
   proof counts_region_calls(live.slots, 0)
   proof if live.is_inside(layout) { rebuilds_regions(brightness, layout, live, 0) }
   (@layout, @brightness, @stage, @slot) = (layout, brightness, :layout, 0)
@@ -65,6 +72,9 @@ pub inline fn Replay.next(edit self) -> Change? {
   } else {
     old @calls_left == 0 and @calls_left == 0
   }
+
+  claim @slots == old @slots
+  claim if result is some(change) { change.stays_below(@slots.size) }
 
   if @calls_left == 0 { return none }
   @calls_left -= 1

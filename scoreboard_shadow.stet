@@ -90,10 +90,22 @@ pub type Shadow<D: Driver> {
   claim every pub method except [sound_horn] {
     if (old self).is_sound() { @all_blasts() == old @all_blasts() }
   }
+  // The record has as many slots as the most regions that were ever open, and they limit the rest.
+  claim every pub method {
+    @slot_count() == max(old @slot_count(), @region_count())
+      and if (old self).is_small() { @is_small() }
+  }
+  // Unless it crashes, a replacement gains on the queue in each call, and is healthy once it's
+  // empty.
+  claim every pub method {
+    if old @phase is :replaying and succeeds and @crash_count == old @crash_count {
+      @phase is :healthy or @phase is :replaying and 0 < @queue_size() < old @queue_size()
+    }
+  }
 
 // Takes a driver that hasn't been started, and begins to start it, just as it would a replacement.
 pub fn Shadow.new(take driver: D, pace: Pace = 8) -> Shadow<D> {
-  claim identical(result.record, Record {})
+  claim identical(result.record, Record {}) and result.is_small()
   claim if D.is_described {
     result.is_sound() and result.all_blasts() == driver.board_horn().heard
   }
@@ -291,6 +303,8 @@ fn Shadow.defer(edit self, change: Change) {
   // A healthy driver has a handle for every open region, so nothing is deferred while it runs.
   require @phase is not :healthy
   claim if (old self).is_sound_but_for([change]) { @carries_on_from(old self) }
+  claim if (old self).is_small() and change.stays_below(@slot_count()) { @is_small() }
+  claim @gains_on(old self, old @pace - 1)
 
   // A replay that hasn't begun will find this change in the record, unless it's superseded first.
   if @phase is :replaying { @queue.push_back(change) }
@@ -306,6 +320,8 @@ inline fn Shadow.deliver(edit self, change: Change) fails Crash {
   })
 
   claim @driver.board_horn() == old @driver.board_horn()
+  claim @replay_handles.size == old @replay_handles.size
+    or change is :open(slot, _) and @replay_handles.size == slot + 1
   claim if mirrors(old @driver, old @replay_handles, old @sent)
       and (old @sent).allows(change)
       and succeeds {
@@ -368,6 +384,8 @@ fn Shadow.lose_driver(edit self) {
 
 fn Shadow.continue_recovery(edit self) {
   claim if (old self).is_sound() { @carries_on_from(old self) }
+  claim if (old self).is_small_but_for(1) { @is_small() }
+  claim @gains_on(old self, old @pace)
 
   {
     if @phase is :starting { @start_driver() }
@@ -380,6 +398,7 @@ fn Shadow.continue_recovery(edit self) {
 // If the new driver is ready, begins the replay that will bring it up to the record.
 fn Shadow.start_driver(edit self) fails Crash {
   require @phase is :starting
+  claim if (old self).is_small() { @is_small() }
   claim if (old self).is_sound() { @carries_on_from(old self) }
 
   :ready(last_cue) = @driver.start() else return
@@ -396,9 +415,19 @@ fn Shadow.start_driver(edit self) fails Crash {
 fn Shadow.drain_queue(edit self) fails Crash {
   require @phase is :replaying
   claim if (old self).is_sound() { @keeps_blasts_of(old self) and (fails or @is_sound()) }
+  claim if (old self).is_small_but_for(1) {
+    @is_small_but_for(if succeeds { 0 } else { 1 })
+  }
 
-  for _ in 0..@pace {
+  claim @crash_count == old @crash_count and (fails or @gains_on(old self, old @pace))
+
+  for done in 0..@pace {
     invariant if (old self).is_sound() { @carries_on_from(old self) }
+    invariant if (old self).is_small_but_for(1) {
+      @is_small_but_for(if done == 0 { 1 } else { 0 })
+    }
+
+    invariant @queue_size() == old @queue_size() - done
 
     if @replay.next() is some(change) {
       @deliver(change)

@@ -119,3 +119,28 @@ proof fn mirror_accepts<D: Driver>(current: D, handles: [D.Handle], state: State
     accepts(current, handles, change)
   }
 }
+
+internal spec fn Shadow.slot_count(self) -> Int { @record.regions.slots.size }
+
+// Whether all that the shadow keeps, apart from its blasts, is limited by the record's slots. A new
+// Shadow is small with any driver, and every call keeps it so.
+internal spec fn Shadow.is_small(self) -> Bool { @is_small_but_for(0) }
+
+// The same, partway through a call, when the queue may have some extra changes.
+spec fn Shadow.is_small_but_for(self, extra: Int) -> Bool {
+  limit = @slot_count()
+  waiting = @replay.calls_left + @queue.size
+  @handles.size <= limit
+    and @replay_handles.size <= limit
+    and @replay.slots.size <= limit
+    and waiting <= (if @phase is :replaying { 2 + 2 * limit + extra } else { 0 })
+    and every change in @queue.items() { change.stays_below(limit) }
+}
+
+// Whether a replacement that was replaying has crashed, caught up, or gained by some calls.
+spec fn Shadow.gains_on(self, before: Shadow<D>, calls: Int) -> Bool {
+  before.phase is not :replaying
+    or @crash_count > before.crash_count
+    or @phase is :healthy and @queue_size() == 0
+    or @phase is :replaying and 0 < @queue_size() <= before.queue_size() - calls
+}
