@@ -10,7 +10,7 @@
 pub module
 
 import ./display { Area, Brightness, Content, Glyphs, Layout, Refusal, Tone }
-import ./regions { Region, Regions }
+import ./regions { Region, Regions, Slot }
 
 pub type Command =
   | reset
@@ -102,6 +102,8 @@ internal spec fn Board.shows_only_regions(self) -> Bool {
 }
 
 fn Board.panels(self) -> Panels {
+  claim is_drawing_of(result, @background, @regions.slots)
+
   var panels = copy @background
   draw_regions(edit panels, @regions)
   panels
@@ -115,7 +117,11 @@ fn Board.flatten(edit self) {
 }
 
 fn draw_regions(edit panels: Panels, shown: Regions) {
-  for region in shown.slots {
+  claim is_drawing_of(panels, old panels, shown.slots)
+
+  for done, region in shown.slots {
+    invariant is_drawing_of(panels, old panels, shown.slots[..done])
+
     if not region.is_open() { continue }
     area = region.area()
     draw(edit panels, area, region.content.glyphs(area.width))
@@ -123,6 +129,41 @@ fn draw_regions(edit panels: Panels, shown: Regions) {
 }
 
 inline fn draw(edit panels: Panels, area: Area, glyphs: Glyphs) {
+  claim every at in 0..panels.size {
+    panels[at] == if is_in(area, at) { glyphs[at - first_panel(area)] } else { (old panels)[at] }
+  }
+
   start = area.row * row_size + area.column
   panels[start..start + area.width].copy_from(glyphs[..area.width])
+}
+
+spec fn first_panel(area: Area) -> Int { area.row * row_size + area.column }
+
+spec fn is_in(area: Area, panel: Int) -> Bool { 0 <= panel - first_panel(area) < area.width }
+
+// Whether each open region's panels show its content, and every other panel shows the background.
+spec fn is_drawing_of(panels: Panels, background: Panels, slots: [Slot]) -> Bool {
+  every at in 0..panels.size {
+    (every slot in slots {
+      if slot.is_open() and is_in(slot.area(), at) {
+        panels[at] == slot.content.glyphs(slot.area().width)[at - first_panel(slot.area())]
+      }
+    })
+      and (panels[at] == background[at]
+        or any slot in slots { slot.is_open() and is_in(slot.area(), at) })
+  }
+}
+
+// Whether each region of this board is on another too, though maybe in another slot.
+internal spec fn Board.has_no_more_than(self, other: Board) -> Bool {
+  every slot in @regions.slots {
+    not slot.is_open() or any same in other.regions.slots { same.view() == slot.view() }
+  }
+}
+
+// The order in which the regions were opened makes no difference to the crowd.
+internal proof fn same_regions_look_alike(a: Board, b: Board) {
+  require a.shows_only_regions(), b.shows_only_regions()
+  require a.has_no_more_than(b), b.has_no_more_than(a)
+  claim a.panels() == b.panels()
 }
