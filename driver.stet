@@ -123,6 +123,11 @@ pub spec fn Horn.after(self, cue: Int, tone: Tone) -> Horn {
   if cue > @cue { Horn { cue, heard: @heard + [tone] } } else { self }
 }
 
+// Whether the horn has only gone on to sound more blasts, with one cue for each.
+pub spec fn Horn.continues(self, before: Horn) -> Bool {
+  before.heard.is_prefix_of(@heard) and @cue - before.cue == @heard.size - before.heard.size
+}
+
 pub spec fn is_reset<D: Driver>(driver: D) -> Bool {
   driver.board_settings()
       == Settings { brightness: display.default_brightness, layout: display.default_layout }

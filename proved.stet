@@ -4,7 +4,8 @@ import ./board { Board, Command }
 import ./display { Area, Brightness, Content, Label, Layout, Refusal, Tone }
 import ./driver { Driver }
 import ./regions { Region }
-import ./scoreboard_shadow { Shadow }
+import ./scoreboard_shadow { Pace, Shadow }
+import ./simulation { Fault, SimulatedDriver }
 
 // A text that's accepted comes back as it went in.
 pub proof fn label_reads_back(text: Str) {
@@ -86,6 +87,12 @@ pub type Answer =
 fn answer<D: Driver>(edit shadow: Shadow<D>, call: Call) -> Answer {
   spec before = (old shadow).record.regions
 
+  claim if (old shadow).is_sound() {
+    shadow.is_sound()
+      and shadow.all_blasts() == (old shadow).all_blasts() + blasts_of(call)
+      and shadow.horn().continues((old shadow).horn())
+  }
+
   claim every region: Region {
     if before.lookup(region) is some(open) and not edits(call, region) {
       shadow.record.regions.lookup(region) == open
@@ -142,4 +149,93 @@ pub fn close_then_edit<D: Driver>(edit shadow: Shadow<D>, closed: Region, calls:
 
     _ = answer(edit shadow, call)
   }
+}
+
+spec fn blasts_of(call: Call) -> [Tone] {
+  if call is :sound_horn(tone) { [tone] } else { [] }
+}
+
+// The crowd hears the blasts that were asked for, once each and in order. It may be behind during a
+// recovery, but not once that ends.
+pub fn sound_blasts<D: Driver>(take driver: D, pace: Pace, calls: [Call]) -> Shadow<D> {
+  spec asked = (old driver).board_horn().heard + calls.flat_map(call => blasts_of(call))
+
+  claim if D.is_described { result.horn().heard.is_prefix_of(asked) }
+  claim if D.is_described and result.phase is :healthy { result.horn().heard == asked }
+
+  var shadow = Shadow(driver, pace)
+  for done, call in calls {
+    invariant if D.is_described {
+      shadow.is_sound()
+        and shadow.all_blasts()
+          == (old driver).board_horn().heard + calls[..done].flat_map(each => blasts_of(each))
+    }
+
+    _ = answer(edit shadow, call)
+  }
+
+  shadow
+}
+
+// Two shadows that have been given the same calls answer the next one alike, however far each has
+// got with a recovery.
+fn answer_both<D: Driver>(edit a: Shadow<D>, edit b: Shadow<D>, call: Call) -> (Answer, Answer) {
+  claim if agree(old a, old b) { result.0 == result.1 and agree(a, b) }
+
+  (answer(edit a, call), answer(edit b, call))
+}
+
+spec fn agree<D: Driver>(a: Shadow<D>, b: Shadow<D>) -> Bool {
+  a.is_sound()
+    and b.is_sound()
+    and identical(a.record, b.record)
+    and a.all_blasts() == b.all_blasts()
+    and a.horn().cue - a.horn().heard.size == b.horn().cue - b.horn().heard.size
+}
+
+pub data Run { answers: List<Answer>, board: Board }
+
+// Whatever the faults, the application gets the answers, handles and refusals that it would without
+// them, and once recovery ends, the board is the same too.
+pub fn with_and_without_faults(
+  start: Board,
+  faults: List<Fault>,
+  pace: Pace,
+  calls: [Call],
+) -> (Run, Run) {
+  claim result.0.answers.size == calls.size and result.0.answers == result.1.answers
+  claim result.0.board == result.1.board
+
+  var faulty = Shadow(SimulatedDriver(faults, start), pace), faulty_answers = List<Answer>()
+  var faultless = Shadow(SimulatedDriver([], start)), faultless_answers = List<Answer>()
+  for done, call in calls {
+    invariant agree(faulty, faultless)
+      and faulty_answers == faultless_answers
+      and faulty_answers.size == done
+
+    (faulty_answer, faultless_answer) = answer_both(edit faulty, edit faultless, call)
+    faulty_answers.push(faulty_answer)
+    faultless_answers.push(faultless_answer)
+  }
+
+  while faulty.phase is not :healthy or faultless.phase is not :healthy {
+    invariant agree(faulty, faultless)
+
+    _ = answer_both(edit faulty, edit faultless, :poll)
+  }
+
+  proof has_no_other_region(faulty, faultless)
+  proof has_no_other_region(faultless, faulty)
+  proof board.same_regions_look_alike(faulty.driver.board, faultless.driver.board)
+  (
+    Run { answers: faulty_answers, board: faulty.driver.board },
+    Run { answers: faultless_answers, board: faultless.driver.board },
+  )
+}
+
+proof fn has_no_other_region(a: Shadow<SimulatedDriver>, b: Shadow<SimulatedDriver>) {
+  require agree(a, b), a.phase is :healthy, b.phase is :healthy
+  claim a.driver.board.has_no_more_than(b.driver.board)
+
+  simulation.has_a_handle_for_each_region(a.driver)
 }

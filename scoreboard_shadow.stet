@@ -15,7 +15,7 @@ pub module
 part soundness
 
 import ./display
-import ./driver { Crash, Driver, Settings }
+import ./driver { Crash, Driver, Horn, Settings }
 import ./regions { Regions }
 import ./replay { Change, Replay }
 import ./state { State, leads_to }
@@ -85,7 +85,7 @@ pub type Shadow<D: Driver> {
   // No crash or recovery leaves a healthy driver behind the record, and none loses a blast, repeats
   // one or changes their order.
   claim every pub method {
-    if (old self).is_sound() { @is_sound() and (old @heard()).is_prefix_of(@heard()) }
+    if (old self).is_sound() { @is_sound() and @horn().continues(old @horn()) }
   }
   claim every pub method except [sound_horn] {
     if (old self).is_sound() { @all_blasts() == old @all_blasts() }
@@ -107,7 +107,9 @@ pub type Shadow<D: Driver> {
 pub fn Shadow.new(take driver: D, pace: Pace = 8) -> Shadow<D> {
   claim identical(result.record, Record {}) and result.is_small()
   claim if D.is_described {
-    result.is_sound() and result.all_blasts() == driver.board_horn().heard
+    result.is_sound()
+      and result.all_blasts() == driver.board_horn().heard
+      and result.horn().continues(driver.board_horn())
   }
 
   var shadow = Shadow { driver, pace }
@@ -345,6 +347,9 @@ inline fn Shadow.deliver(edit self, change: Change) fails Crash {
 }
 
 fn Shadow.deliver_blast(edit self, tone: Tone) fails Crash {
+  // A blast never overtakes a change to the board.
+  proved require @phase is :healthy or @replay.calls_left == 0 and @queue.size == 0
+
   cue = (@confirmed_cue else panic("a driver that's running has been started")) + 1
   @driver.sound_horn(cue, tone)
   @confirmed_cue = cue

@@ -50,17 +50,17 @@ internal spec fn mirrors<D: Driver>(driver: D, handles: [D.Handle], state: State
 
 spec fn Shadow.knows_the_cue(self) -> Bool {
   confirmed = @confirmed_cue else return @phase is :starting
-  cue = @driver.board_horn().cue
+  cue = @horn().cue
   (@phase is not :healthy or @blasts.size == 0)
     and (cue == confirmed or cue == confirmed + 1 and @blasts.size > 0)
 }
 
-internal spec fn Shadow.heard(self) -> [Tone] { @driver.board_horn().heard }
+internal spec fn Shadow.horn(self) -> Horn { @driver.board_horn() }
 
 // The blasts that the crowd has heard, and then those that it's still owed.
 internal spec fn Shadow.all_blasts(self) -> [Tone] {
-  is_first_heard = @confirmed_cue is some(confirmed) and @driver.board_horn().cue > confirmed
-  @heard()
+  is_first_heard = @confirmed_cue is some(confirmed) and @horn().cue > confirmed
+  @horn().heard
     + if is_first_heard and @blasts.size > 0 { @blasts.items()[1..] } else { @blasts.items() }
 }
 
@@ -69,9 +69,7 @@ spec fn Shadow.carries_on_from(self, before: Shadow<D>) -> Bool {
 }
 
 spec fn Shadow.keeps_blasts_of(self, before: Shadow<D>) -> Bool {
-  @knows_the_cue()
-    and @all_blasts() == before.all_blasts()
-    and before.heard().is_prefix_of(@heard())
+  @knows_the_cue() and @all_blasts() == before.all_blasts() and @horn().continues(before.horn())
 }
 
 // Whether the rules allowed a change, and it's all that the record has had done to it.
