@@ -8,6 +8,9 @@
   Every blast is sounded, however late.
 - Should the shadow ever give up on a driver? The spec gives no limit, so it never does. If every
   replacement dies before its replay ends, the application carries on and the board stays behind.
+- What should happen once a board's cue reaches the largest Int? No real match gets there, but a
+  board or a driver can be given that cue. The board would ignore every later blast, so the shadow
+  panics when it comes to send one, and doesn't lose it in silence.
 
 ## Rules that must always hold
 1. The application can't tell that the driver crashed. It gets the same answers, handles and refusals

@@ -56,3 +56,22 @@ test "a region is the same as a write of its glyphs, and a later write covers pa
   with_region.execute(write_text(0, 3, "x"))
   expect with_region.lines()[0].trim_end() == " -1x3"
 }
+
+// The proof that faults are hidden compares boards with ==, so it's only as strict as that is.
+test "boards differ if anything that the crowd sees or hears does, or if their cues do" {
+  var board = Board(), other = Board()
+  board.execute(:sound_horn(1, :goal))
+  other.execute(each(Command.sound_horn(1, :alarm), Command.sound_horn(2, :goal)))
+  expect board != other
+
+  other = copy board
+  other.execute(
+    each(
+      Command.set_brightness(99),
+      Command.set_layout(Layout { rows: 8, columns: 31 }),
+      write_text(0, 0, "x"),
+      write_text(63, 63, "x"),
+    )
+  )
+  expect board != other
+}

@@ -350,7 +350,10 @@ fn Shadow.deliver_blast(edit self, tone: Tone) fails Crash {
   // A blast never overtakes a change to the board.
   proved require @phase is :healthy or @replay.calls_left == 0 and @queue.size == 0
 
-  cue = (@confirmed_cue else panic("a driver that's running has been started")) + 1
+  confirmed = @confirmed_cue else panic("a driver that's running has been started")
+
+  // The board would ignore any other cue, so carrying on would lose the blast in silence.
+  cue = confirmed.checked_add(1) else panic("the board's horn has used up its cue numbers")
   @driver.sound_horn(cue, tone)
   @confirmed_cue = cue
 }

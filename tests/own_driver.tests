@@ -7,7 +7,12 @@ import ../driver { Crash, Driver, Startup }
 
 // It lists its calls, crashes on the one at crash_at, and names a region by the call that opened
 // it. Its answers are fixed, so that a test can tell them from the record's.
-type Spy { calls: List<Text> = [], crash_at: Int? = none, refuses_layouts: Bool = false }
+type Spy {
+  calls: List<Text> = [],
+  crash_at: Int? = none,
+  refuses_layouts: Bool = false,
+  refuses_opens: Bool = false,
+}
 
 fn Spy.note(edit self, call: Str) fails Crash {
   @calls.push(call)
@@ -30,6 +35,7 @@ Spy is Driver {
   }
 
   fn open(edit self, area: Area) -> Int fails Crash | Refusal {
+    if @refuses_opens { fail Refusal.overlap }
     @note("open row {area.row}")
     @calls.size
   }
@@ -87,4 +93,25 @@ test "a driver that refuses a valid call causes a panic, and isn't restarted for
   expect tasks.isolated(
     () => Shadow(Spy { refuses_layouts: true }).crash_count
   ) fails tasks.StopReport { .. }
+}
+
+test "so does a healthy driver that refuses one" {
+  var shadow = Shadow(Spy { refuses_opens: true })
+  expect shadow.poll()
+  sim.allow_panics(1)
+  expect tasks.isolated(() => {
+    var refused = copy shadow
+    _ = refused.open(Area { row: 0, column: 0, width: 2 })
+  }) fails tasks.StopReport { .. }
+}
+
+test "a replacement is sent up to eight queued calls in each of the application's" {
+  var shadow = Shadow(Spy { crash_at: 20 })
+  for column in 0..17 { _ = shadow.open(Area { row: 0, column, width: 1 }) }
+  expect shadow.phase == :starting and shadow.driver.calls.size == 20
+
+  // The first poll starts it too. Its replay has the layout, the brightness and the 17 regions.
+  expect not shadow.poll() and shadow.driver.calls.size == 29
+  expect not shadow.poll() and shadow.driver.calls.size == 37
+  expect shadow.poll() and shadow.driver.calls.size == 40
 }

@@ -1,0 +1,42 @@
+import sim
+import tasks
+import ./simulation { FaultKind }
+
+type Few = Int where 0 <= it <= 12
+
+// The claims only cover runs that return, so this looks for one that panics or never recovers.
+test "a run with faults comes to an end, on a board that was left in any state" (
+  leftovers: List<Command>,
+  gaps: List<(Few, FaultKind, Few)>,
+  calls: List<Call>,
+) {
+  var start = Board()
+  for command in leftovers { start.execute(command) }
+  faults =
+    gaps.map(((after_calls, kind, polls)) => Fault { after_calls, kind, loading_polls: polls })
+
+  // Only a board with too few cues left for the blasts stops it.
+  if start.last_cue > Int.max_value() - calls.count(call => call is :sound_horn(_)) {
+    expect_panic(start, faults, calls)
+    return
+  }
+
+  (faulty, faultless) = with_and_without_faults(start, faults, 2, calls)
+  expect faulty.answers == faultless.answers and faulty.board == faultless.board
+}
+
+test "the board's last cue is sounded, and a blast after that causes a panic and isn't just lost" {
+  var start = Board()
+  start.execute(:sound_horn(Int.max_value() - 1, :alarm))
+  faults: List<Fault> = [Fault { after_calls: each(0..=4), kind: each(FaultKind.all) }]
+  (faulty, _) = with_and_without_faults(start, faults, 2, [:sound_horn(:goal)])
+  expect faulty.board.blasts == [:alarm, :goal]
+  expect_panic(faulty.board, faults, [:sound_horn(:period_end)])
+}
+
+fn expect_panic(start: Board, faults: List<Fault>, calls: [Call]) {
+  sim.allow_panics(1)
+  expect tasks.isolated(() => {
+    _ = with_and_without_faults(start, faults, 2, calls)
+  }) fails tasks.StopReport { .. }
+}
