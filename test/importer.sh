@@ -1,0 +1,52 @@
+#!/bin/sh
+# Proves a small application that imports the package. An importer proves the claims that it relies
+# on again, with fewer assumptions, so they can fail there even though they pass here. Its own driver
+# doesn't describe its board, and mustn't have to.
+set -e
+package=$PWD
+folder=$(mktemp -d)
+trap 'rm -r "$folder"' EXIT
+stet new "$folder/app" tool empty
+cd "$folder/app"
+stet add "$package" stadium/scoreboard_shadow
+rm -f src/main.tests
+cat > src/main.stet <<'END'
+import stadium/scoreboard_shadow { Area, Brightness, Content, Layout, Refusal, Shadow, Tone }
+import stadium/scoreboard_shadow/driver { Crash, Driver, Startup }
+import stadium/scoreboard_shadow/simulation { SimulatedDriver }
+
+type Unplugged {}
+
+Unplugged is Driver {
+  Handle = Int
+
+  fn start(edit self) -> Startup fails Crash { :ready(0) }
+  fn set_brightness(edit self, _level: Brightness) fails Crash {}
+  fn set_layout(edit self, _layout: Layout) fails Crash | Refusal {}
+  fn open(edit self, _area: Area) -> Int fails Crash | Refusal { 0 }
+  fn close(edit self, _handle: Int) fails Crash | Refusal {}
+  fn show(edit self, _handle: Int, _content: Content) fails Crash | Refusal {}
+  fn add(edit self, _handle: Int, _points: Int) -> Int fails Crash | Refusal { 0 }
+  fn sound_horn(edit self, _cue: Int, _tone: Tone) fails Crash {}
+  fn brightness(edit self) -> Brightness fails Crash { 0 }
+  fn layout(edit self) -> Layout fails Crash { Layout { rows: 1, columns: 1 } }
+  fn content(edit self, _handle: Int) -> Content fails Crash | Refusal { :blank }
+}
+
+fn first_goal<D: Driver>(edit shadow: Shadow<D>) -> Int {
+  claim if succeeds { result == 1 }
+
+  home = shadow.open(Area { row: 0, column: 0, width: 3 })
+  shadow.show(home, :number(0))
+  shadow.sound_horn(:goal)
+  shadow.set_brightness(40)
+  _ = shadow.poll()
+  shadow.add(home, 1)
+}
+
+fn main() {
+  var own = Shadow(Unplugged {}), simulated = Shadow(SimulatedDriver())
+  Console.print("{first_goal(edit own)} {first_goal(edit simulated)}")
+}
+END
+stet prove --thorough
