@@ -120,6 +120,7 @@ fn draw_regions(edit panels: Panels, shown: Regions) {
   claim is_drawing_of(panels, old panels, shown.slots)
 
   for done, region in shown.slots {
+    // No region covers one that was drawn before it, since they never overlap.
     invariant is_drawing_of(panels, old panels, shown.slots[..done])
 
     if not region.is_open() { continue }

@@ -217,7 +217,6 @@ fn number_glyphs(number: Int, width: Width) -> Glyphs {
   var glyphs: Glyphs = [' '; max_width], rest = u64(number.abs()), at: Int = width
   loop {
     invariant 0 <= at <= width and decimal(rest) + glyphs[at..width] == decimal(number.abs())
-    invariant every i in 0..max_width { at <= i < width or glyphs[i] == ' ' }
 
     at -= 1
     glyphs[at] = '0' + u8(rest % 10)

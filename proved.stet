@@ -144,11 +144,7 @@ pub fn close_then_edit<D: Driver>(edit shadow: Shadow<D>, closed: Region, calls:
   claim if succeeds { shadow.record.regions.has_expired(closed) }
 
   shadow.close(closed)
-  for call in calls {
-    invariant shadow.record.regions.has_expired(closed)
-
-    _ = answer(edit shadow, call)
-  }
+  for call in calls { _ = answer(edit shadow, call) }
 }
 
 spec fn blasts_of(call: Call) -> [Tone] {

@@ -171,12 +171,6 @@ pub inline fn Regions.open(edit self, area: Area, layout: Layout) -> Region fail
   proof bits_find_overlaps(self, area)
   if (@covered[area.row] & columns) != 0 { fail :overlap }
 
-  prove every slot in @slots {
-    if slot.is_open() {
-      not slot.area().overlaps(area) and not area.overlaps(slot.area())
-    }
-  }
-
   @covered[area.row] |= columns
   serial = @next_serial
   @next_serial += 1
@@ -288,17 +282,10 @@ fn column_bits(area: Area) -> u64 {
   ((u64(1) << area.width) - 1) << area.column
 }
 
-proof fn shares_a_bit(word: u64, area: Area) {
-  require area.column + area.width <= display.max_columns
-  claim ((word & column_bits(area)) != 0)
-    == any column in 0..64 { area.covers(area.row, column) and has_bit(word, column) }
-}
-
 proof fn bits_find_overlaps(regions: Regions, area: Area) {
   require area.column + area.width <= display.max_columns
   claim ((regions.covered[area.row] & column_bits(area)) != 0) == regions.overlaps(area)
 
-  shares_a_bit(regions.covered[area.row], area)
   prove every slot in regions.slots {
     if slot.is_open() and slot.area().overlaps(area) {
       has_bit(regions.covered[area.row], max(Int(slot.column), area.column))

@@ -435,6 +435,7 @@ fn Shadow.drain_queue(edit self) fails Crash {
       @is_small_but_for(if done == 0 { 1 } else { 0 })
     }
 
+    // Each pass delivers one call.
     invariant @queue_size() == old @queue_size() - done
 
     if @replay.next() is some(change) {

@@ -89,10 +89,6 @@ proof fn can_pass_on<D: Driver>(before: Shadow<D>, change: Change, record: Recor
     accepts(before.driver, before.handles, change)
   }
 
-  if before.is_sound() and before.phase is :healthy {
-    mirror_accepts(before.driver, before.handles, before.record.state(), change)
-  }
-
   state.leads_further(before.sent, before.pending(), before.record.state(), change)
 }
 

@@ -35,7 +35,11 @@ proof fn rebuilds_regions(brightness: Brightness, layout: Layout, live: Regions,
     before = rebuilt_to(brightness, layout, live, from)
     after = rebuilt_to(brightness, layout, live, from + 1)
     opened = before.after(:open(from, region.area()))
+
+    // A vacant slot needs no call.
     prove if not region.is_open() { before == after }
+
+    // An open one can be opened again, since it's inside the layout and overlaps no other.
     prove if region.is_open() { before.allows(:open(from, region.area())) }
     prove if region.is_open() and region.content is :blank { opened == after }
     prove if region.is_open() { opened.allows(:show(from, region.content)) }
