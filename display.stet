@@ -183,8 +183,13 @@ const powers_of_ten: List<Int> = List.filled_by(max_width + 1, n => 10.pow(n))
 internal fn number_limit(width: Width) -> Int { powers_of_ten[width] }
 
 pub inline fn Content.fits(self, width: Width) -> Bool {
-  // A number fits just when it prints in that many characters.
-  claim if self is :number(n) { result == (signed_decimal(n).size <= width) }
+  // Content fits just when it has no more characters than that.
+  claim result
+    == (width >= match self {
+      :blank => 0
+      :number(n) => signed_decimal(n).size
+      :text(label) => Int(label.size)
+    })
 
   match self {
     :blank => true
