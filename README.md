@@ -90,25 +90,71 @@ regions, `board.lines()` takes about 2 µs, and comparing two boards about 3 µs
 
 ## What's proved
 
+The proofs cover calls that return. They don't say that the shadow can't panic, or that a recovery
+ends.
+
+**With the simulated driver,** for any calls, any faults, any pace and any board to start from:
+
+- The application gets the same answers, handles and refusals as in a run without faults. That
+  leaves out `poll`'s result, `phase`, `crash_count` and `queue_size()`, which report on recovery.
+- Once recovery ends, the two runs' boards have the same brightness, layout, panels and blasts.
+
+**With any driver that's described** (see below), which the simulated one is:
+
+- A query gets the record's answer. Whenever `phase` is `:healthy`, the driver's board has the
+  record's brightness, layout and regions, and no other region.
+- The crowd hears the blasts that were asked for, once each and in order, and has heard them all
+  whenever `phase` is `:healthy`.
+
+**With any driver at all:**
+
+- A call is refused just when the table above says, or its handle is closed, and the `Refusal` gives
+  the reason. A refused call changes nothing, in the shadow or its driver. Any other call has just
+  its own effect on the record, so `add` counts its points once. No crash, replay or query alters
+  the record.
+- Open regions never overlap, and are always inside the layout. Closing one frees its panels.
+- In the record, a handle keeps its area and its content until a call changes or closes that region.
+  Once it's closed, it never finds a region again.
+- A replay's calls are all within the board's rules, and together they rebuild the record. No queued
+  blast is sent while a change is still waiting.
+- During a replay, each call that isn't refused shortens the queue, unless the driver crashes.
+- The record has as many slots as the most regions that were ever open at once. Neither list of
+  handles is longer than that, and nor is the replay's copy. Between calls, at most two changes for
+  each slot, and two more, are waiting. These are counts of items, and not of bytes.
+
+**Of the board and what it shows:**
+
 - Sending the board any command twice in a row is the same as sending it once. That includes those
   by which the simulated driver opens, fills and closes a region. A blast that's sent again isn't
   heard again, whatever was sent in between, and a new cue is always heard.
-- No crash, replay or query alters the record, and a successful `add` counts its points there
-  exactly once.
-- In the record, a handle keeps its content while other regions are opened, changed and closed. Once
-  it's closed, it never finds a region again.
-- A refused call changes nothing, in the shadow or its driver.
+- A `Label` accepts just printable ASCII of up to 16 characters, and gives back the same text. A
+  number fits a region just when it prints in that many characters.
+- A region's panels show its number at the right or its text at the left, with spaces in the rest,
+  and it changes no other panel. Turning the panels into `lines()` is only tested.
+
+To have the second group cover your own driver, set `is_described` and write the trait's three spec
+functions, as simulation.stet does. `stet prove` then holds it to the claims in driver.stet. Nothing
+can prove that it describes real hardware truly.
+
+proved.stet has the laws about whole runs, and soundness.stet says what a Shadow keeps true between
+calls.
 
 ## What's only tested
 
-- That answers, handles and refusals match a run without faults, and that the board does once
-  recovery ends. So getting the record onto the board, and sounding each blast once and in order,
-  are tested and not proved.
-- Which calls are refused, how numbers and texts are drawn, and that the record and the queue stay
-  small.
+- That a recovery begins and ends once the faults stop, and that no crash makes the shadow panic.
+- That the simulated driver's faults strike when they should, and spoil what they should.
+- That `==` on boards notices every difference, which the proof about two runs relies on.
+- That memory in bytes doesn't grow with the calls or the crashes, and that a long outage's blasts
+  are freed once they've been sounded.
+- That the package acts like its untuned version, in tests/plain/, even in the middle of a recovery.
 
-The tests compare a run with faults, a run without and a plain model. They try pairs of faults of
-every kind at each point of a short match, and random faults in long ones. They also compare the
-package with its untuned version, in tests/plain/, even in the middle of a recovery. The benchmarks
-check their answers and their final boards against a run without faults. Indexes and arithmetic that
-the compiler hasn't proved safe are checked at run time.
+The tests also compare a run with faults, a run without and a plain model. They try pairs of faults
+of every kind at each point of a short match, and random faults in long ones. The benchmarks check
+their answers and their final boards against a run without faults, and test/importer.sh checks that
+an application with its own driver can still be proved.
+
+## What's checked at run time
+
+The shadow panics if its driver refuses a call that the rules allow, or if it has a blast to send
+and the board's cue is already the largest Int. Indexes and arithmetic that the compiler hasn't
+proved safe are checked too.

@@ -1,7 +1,7 @@
 #!/bin/sh
 # Proves a small application that imports the package. An importer proves the claims that it relies
-# on again, with fewer assumptions, so they can fail there even though they pass here. Its own driver
-# doesn't describe its board, and mustn't have to.
+# on again, with fewer assumptions, so they can fail there even though they pass here. Its own
+# driver doesn't describe its board, and mustn't have to.
 set -e
 package=$PWD
 folder=$(mktemp -d)
