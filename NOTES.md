@@ -11,6 +11,9 @@
 - What should happen once a board's cue reaches the largest Int? No real match gets there, but a
   board or a driver can be given that cue. The board would ignore every later blast, so the shadow
   panics when it comes to send one, and doesn't lose it in silence.
+- If a crash interrupts a blast, and someone else sounds the horn before it's sent again, is it
+  better to risk losing that blast or repeating it? The board's cue can't say whose blast was heard.
+  The shadow never repeats it, so that one blast may be lost.
 
 ## Rules that must always hold
 1. The application can't tell that the driver crashed. It gets the same answers, handles and refusals
@@ -32,4 +35,5 @@
 - A refused call never reaches the driver, and doesn't advance a recovery.
 - A new Shadow resets the board, and can be used before its first driver has started.
 - A blast that's queued during a recovery sounds only once the rest of the board is up to date.
+- If the board's cue has moved on during an outage, the shadow counts on from there.
 - A fault may garble anything that can be set, but never sounds the horn by itself.

@@ -67,8 +67,10 @@ pub type Shadow<D: Driver> {
   queue: Deque<Change> = Deque(),
   // The blasts that no driver has confirmed, oldest first. Only the first can have been sounded.
   blasts: Deque<Tone> = Deque(),
-  // The cue of the last blast that was confirmed. It's none until the first driver has started.
-  confirmed_cue: Int? = none,
+  // The highest cue that a blast has been given, or that a driver has reported as it started.
+  last_cue: Int = Int.min_value(),
+  // The cue with which the first blast was sent, if a crash interrupted it.
+  unconfirmed_cue: Int? = none,
   // During a replay, how the driver has set the board so far.
   sent: ProofOnly<State> = proof_only(state.after_reset(0)),
 }
@@ -350,12 +352,17 @@ fn Shadow.deliver_blast(edit self, tone: Tone) fails Crash {
   // A blast never overtakes a change to the board.
   proved require @phase is :healthy or @replay.calls_left == 0 and @queue.size == 0
 
-  confirmed = @confirmed_cue else panic("a driver that's running has been started")
-
-  // The board would ignore any other cue, so carrying on would lose the blast in silence.
-  cue = confirmed.checked_add(1) else panic("the board's horn has used up its cue numbers")
+  // An interrupted blast may have been sounded, so it keeps its cue.
+  cue = @unconfirmed_cue else @take_cue()
+  @unconfirmed_cue = cue
   @driver.sound_horn(cue, tone)
-  @confirmed_cue = cue
+  @unconfirmed_cue = none
+}
+
+fn Shadow.take_cue(edit self) -> Int {
+  // The board would ignore any other cue, so carrying on would lose the blast in silence.
+  @last_cue = @last_cue.checked_add(1) else panic("the board's horn has used up its cue numbers")
+  @last_cue
 }
 
 // A vacant slot may hold any handle, since nothing is sent for it until it's opened again.
@@ -411,9 +418,8 @@ fn Shadow.start_driver(edit self) fails Crash {
 
   :ready(last_cue) = @driver.start() else return
 
-  // The board may have been used before this Shadow was made. After the first start, the board's
-  // cue may be that of an unconfirmed blast, and counting on from there would sound it twice.
-  if @confirmed_cue is none { @confirmed_cue = last_cue }
+  // The horn may have been used before this Shadow was made, or while the driver was down.
+  @last_cue = max(@last_cue, last_cue)
 
   @replay.begin(@record.layout, @record.brightness, @record.regions)
   @sent = proof_only(state.after_reset(@record.regions.slots.size))

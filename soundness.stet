@@ -49,17 +49,21 @@ internal spec fn mirrors<D: Driver>(driver: D, handles: [D.Handle], state: State
 }
 
 spec fn Shadow.knows_the_cue(self) -> Bool {
-  confirmed = @confirmed_cue else return @phase is :starting
   cue = @horn().cue
   (@phase is not :healthy or @blasts.size == 0)
-    and (cue == confirmed or cue == confirmed + 1 and @blasts.size > 0)
+    and if @unconfirmed_cue is some(unconfirmed) {
+      @blasts.size > 0 and unconfirmed == @last_cue and unconfirmed - 1 <= cue <= unconfirmed
+    } else {
+      // No cue is known until the first driver has started.
+      @last_cue == cue or @phase is :starting and @last_cue == Int.min_value()
+    }
 }
 
 internal spec fn Shadow.horn(self) -> Horn { @driver.board_horn() }
 
 // The blasts that the crowd has heard, and then those that it's still owed.
 internal spec fn Shadow.all_blasts(self) -> [Tone] {
-  is_first_heard = @confirmed_cue is some(confirmed) and @horn().cue > confirmed
+  is_first_heard = @unconfirmed_cue == @horn().cue
   @horn().heard
     + if is_first_heard and @blasts.size > 0 { @blasts.items()[1..] } else { @blasts.items() }
 }

@@ -88,6 +88,16 @@ test "a replacement is sent only the live state, and then the new work" {
   ]
 }
 
+test "a cue isn't used again, even if a replacement reports a lower one" {
+  var shadow = Shadow(Spy { crash_at: 5 })
+  shadow.sound_horn(:goal)
+  shadow.set_brightness(40)
+  while not shadow.poll() {}
+  shadow.sound_horn(:alarm)
+  expect shadow.driver.calls.filter(call => call.starts_with("horn"))
+    == ["horn 1 goal", "horn 2 alarm"]
+}
+
 test "a driver that refuses a valid call causes a panic, and isn't restarted forever" {
   sim.allow_panics(1)
   expect tasks.isolated(
