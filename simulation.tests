@@ -47,6 +47,11 @@ test "a crashed call may or may not have reached the board" {
   expect driver.board.brightness == brightness
 }
 
+test "a fault that strikes a call is a crash, even if the call would have been refused" {
+  var driver = started(SimulatedDriver([Fault { after_calls: 2, kind: each(FaultKind.all) }]))
+  expect driver.open(Area { row: 1, column: 0, width: 1 }) fails Crash {}
+}
+
 test "a crashed driver stays down until its replacement has loaded" {
   fault = Fault { after_calls: 2, kind: each(FaultKind.all), loading_polls: 2 }
   var driver = started(SimulatedDriver([fault]))
