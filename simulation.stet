@@ -50,6 +50,10 @@ pub type SimulatedDriver {
   // call begins with only one test.
   safe_calls: CallCount = 0,
 } where next_fault <= faults.size
+  // A call that uses up a fault, or leaves a running driver stopped, always says so.
+  claim every method except [scribble] {
+    if @next_fault != old @next_fault or old @is_running and not @is_running { fails Crash }
+  }
 
 // Returns a driver that hasn't been started. It suffers each fault in turn, and then no more.
 pub fn SimulatedDriver.new(
