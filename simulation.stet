@@ -169,7 +169,7 @@ inline fn SimulatedDriver.call<T, E>(edit self, work: fn(edit Board) -> T fails 
 }
 
 fn SimulatedDriver.crash_during<T, E>(edit self, work: fn(edit Board) -> T fails E) -> never
-    fails Crash | E {
+    fails Crash {
   if not @is_running { fail Crash {} }
   fault = @faults.get(@next_fault) else panic("no driver lives for 2^63 calls")
   @next_fault += 1
@@ -179,7 +179,8 @@ fn SimulatedDriver.crash_during<T, E>(edit self, work: fn(edit Board) -> T fails
   match fault.kind {
     :before_command => {}
     :wild_writes => @scribble()
-    :before_reply => _ = work(edit @board)
+    // A refusal is an answer too, so it's lost like any other.
+    :before_reply => _ = work(edit @board) catch _ {}
   }
 
   fail Crash {}

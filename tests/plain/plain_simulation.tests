@@ -52,32 +52,34 @@ pub SimulatedDriver is Driver {
 
   fn set_layout(edit self, layout: Layout) fails Crash | Refusal {
     @begin_call()
-    @memory.set_layout(layout)
+    @memory.set_layout(layout) catch refusal { @refuse(refusal) }
     @board.execute(:set_layout(layout))
     @check_running()
   }
 
   fn open(edit self, area: Area) -> DriverHandle fails Crash | Refusal {
     @begin_call()
-    region = @memory.open(area)
+    region = @memory.open(area) catch refusal { @refuse(refusal) }
     @reply(DriverHandle { region })
   }
 
   fn close(edit self, handle: DriverHandle) fails Crash | Refusal {
     @begin_call()
-    @draw(@memory.close(handle.region), :blank)
+    area = @memory.close(handle.region) catch refusal { @refuse(refusal) }
+    @draw(area, :blank)
     @check_running()
   }
 
   fn show(edit self, handle: DriverHandle, content: Content) fails Crash | Refusal {
     @begin_call()
-    @draw(@memory.show(handle.region, content), content)
+    area = @memory.show(handle.region, content) catch refusal { @refuse(refusal) }
+    @draw(area, content)
     @check_running()
   }
 
   fn add(edit self, handle: DriverHandle, points: Int) -> Int fails Crash | Refusal {
     @begin_call()
-    (total, area) = @memory.add(handle.region, points)
+    (total, area) = @memory.add(handle.region, points) catch refusal { @refuse(refusal) }
     @draw(area, :number(total))
     @reply(total)
   }
@@ -100,7 +102,7 @@ pub SimulatedDriver is Driver {
 
   fn content(edit self, handle: DriverHandle) -> Content fails Crash | Refusal {
     @begin_call()
-    @reply(@memory.content(handle.region))
+    @reply(@memory.content(handle.region) catch refusal { @refuse(refusal) })
   }
 }
 
@@ -116,6 +118,11 @@ fn SimulatedDriver.check_running(self) fails Crash {
 fn SimulatedDriver.reply<T: Plain>(self, answer: T) -> T fails Crash {
   @check_running()
   answer
+}
+
+fn SimulatedDriver.refuse(self, refusal: Refusal) -> never fails Crash | Refusal {
+  @check_running()
+  fail refusal
 }
 
 fn SimulatedDriver.suffer_next_fault(edit self) fails Crash {
