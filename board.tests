@@ -19,6 +19,13 @@ test "a write past the last column doesn't reach the next row" {
   expect board.lines().all(line => line.is_blank())
 }
 
+test "what's written past the last column makes no difference to a board" {
+  var board = Board(), other = Board()
+  board.execute(write_text(0, 63, "ab"))
+  other.execute(write_text(0, 63, "ac"))
+  expect board == other
+}
+
 test "a reset undoes every setting" (commands: List<Command>) {
   var board = Board()
   for command in commands { board.execute(command) }
