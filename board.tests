@@ -82,3 +82,24 @@ test "boards differ if anything that the crowd sees or hears does, or if their c
   )
   expect board != other
 }
+
+fn whole_lines(take board: Board) -> List<Text> {
+  board.execute(:set_layout(Layout { rows: display.max_rows, columns: display.max_columns }))
+  board.lines()
+}
+
+test "a write makes boards differ just when some layout would show it" (
+  commands: List<Command>,
+  area: Area,
+) {
+  var board = Board(), glyphs: Glyphs = ['a'; display.max_width]
+  for command in commands { board.execute(command) }
+  board.execute(:write(area, glyphs))
+  for at in 0..display.max_width {
+    var other = copy board
+    glyphs[at] = 'b'
+    other.execute(:write(area, glyphs))
+    glyphs[at] = 'a'
+    expect (board == other) == (whole_lines(board) == whole_lines(other))
+  }
+}
