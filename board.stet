@@ -30,7 +30,8 @@ pub type Board {
   pub readonly blasts: List<Tone> = [],
 }
 
-// Two boards that show the same are equal, whichever regions they have.
+// Two boards are equal if their settings, horns and panels are, whichever regions they have. That
+// includes the panels that are switched off.
 pub Board is Equal {
   fn equals(self, other: Board) -> Bool {
     @brightness == other.brightness
@@ -41,8 +42,7 @@ pub Board is Equal {
   }
 }
 
-// Each row has spare panels at its end, which are wired to nothing, so any Area can be written.
-const row_size = display.max_columns + display.max_width
+const row_size = display.max_columns
 
 type Panels = [u8; display.max_rows * row_size]
 
@@ -70,7 +70,10 @@ pub inline fn Board.execute(edit self, command: Command) {
     :set_layout(layout) => @layout = layout
     :write(area, glyphs) => {
       if not @regions.slots.is_empty() { @flatten() }
-      draw(edit @background, area, glyphs)
+
+      // Whatever runs past the last column is dropped.
+      width = min(area.width, row_size - area.column)
+      draw(edit @background, Area { ..area, width }, glyphs)
     }
     :sound_horn(cue, tone) => if cue > @last_cue {
       @last_cue = cue
@@ -130,6 +133,7 @@ fn draw_regions(edit panels: Panels, shown: Regions) {
 }
 
 inline fn draw(edit panels: Panels, area: Area, glyphs: Glyphs) {
+  proved require area.column + area.width <= row_size
   claim every at in 0..panels.size {
     panels[at] == if is_in(area, at) { glyphs[at - first_panel(area)] } else { (old panels)[at] }
   }

@@ -13,7 +13,7 @@ pub type Board {
 
 Board is Equal
 
-const row_size = display.max_columns + display.max_width
+const row_size = display.max_columns
 
 type Panels = [u8; display.max_rows * row_size]
 
@@ -30,9 +30,9 @@ pub fn Board.execute(edit self, command: Command) {
     }
     :set_brightness(level) => @brightness = level
     :set_layout(layout) => @layout = layout
-    :write(area, glyphs) => {
-      start = area.row * row_size + area.column
-      @panels[start..start + area.width].copy_from(glyphs[..area.width])
+    :write(area, glyphs) => for at in 0..area.width {
+      column = area.column + at
+      if column < row_size { @panels[area.row * row_size + column] = glyphs[at] }
     }
     :sound_horn(cue, tone) => if cue > @last_cue {
       @last_cue = cue
