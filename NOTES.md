@@ -8,6 +8,11 @@
   Every blast is sounded, however late.
 - Should the shadow ever give up on a driver? The spec gives no limit, so it never does. If every
   replacement dies before its replay ends, the application carries on and the board stays behind.
+  No blast sounds meanwhile, and they pile up. A full board's replay takes 8,194 calls.
+- Should a Shadow refuse another Shadow's handle? Today it can't tell. With two boards, the first
+  handle from one reaches the first region of the other, so a mixed-up handle scores on the wrong
+  region without warning. To refuse it, each Shadow would need a name from the application, since
+  rule 1 has two runs give equal handles.
 - What should happen once a board's cue reaches the largest Int? No real match gets there, but a
   board or a driver can be given that cue. The board would ignore every later blast, so the shadow
   panics when it comes to send one, and doesn't lose it in silence.

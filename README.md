@@ -47,9 +47,9 @@ right or a text at its left.
 | `brightness()`, `layout()`, `content(region)` | Ask the driver, or the record if it's down | |
 | `poll()` | Continues a recovery, and returns true once the board is up to date | |
 
-A closed region's handle is always refused. Use a handle only with the Shadow that gave it. A
-refused call fails with a `Refusal`, and no call fails because of a crash. To watch a recovery, read
-`phase`, `crash_count` and `queue_size()`.
+A closed region's handle is always refused. Use a handle only with the Shadow that gave it, since
+another may take it for one of its own regions. A refused call fails with a `Refusal`, and no call
+fails because of a crash. To watch a recovery, read `phase`, `crash_count` and `queue_size()`.
 
 **Call `poll()` when you're idle.** There's no thread. During a recovery, each call that isn't
 refused gives the replacement up to 8 queued calls (set that with `Shadow(driver, pace: n)`), so a
@@ -57,7 +57,9 @@ silent application has to poll. Polling also notices a driver that has died betw
 
 **Your own driver** implements the `Driver` trait in driver.stet, and fails with `Crash` when it has
 stopped. Its `start` has to reset the board, and it has to accept all that the table above allows.
-The shadow panics if it refuses such a call.
+The shadow panics if it refuses such a call. Its board has to keep the horn's last cue through a
+crash, or an interrupted blast may sound twice. Nothing else may use up a cue while the driver is
+running, or a blast will be lost.
 
 ## How it recovers
 
@@ -91,13 +93,15 @@ regions, `board.lines()` takes about 2 µs, and comparing two boards about 3 µs
 ## What's proved
 
 The proofs cover calls that return. They don't say that the shadow can't panic, or that a recovery
-ends.
+ends. They also assume that only the shadow's calls change the board. So they leave out a driver that
+dies between calls, and anyone else who sounds the horn.
 
 **With the simulated driver,** for any calls, any faults, any pace and any board to start from:
 
 - The application gets the same answers, handles and refusals as in a run without faults. That
   leaves out `poll`'s result, `phase`, `crash_count` and `queue_size()`, which report on recovery.
 - Once recovery ends, the two runs' boards have the same brightness, layout, panels and blasts.
+- Each fault that strikes a call of the driver's is reported as a `Crash`.
 
 **With any driver that's described** (see below), which the simulated one is:
 
@@ -118,9 +122,9 @@ ends.
 - A replay's calls are all within the board's rules, and together they rebuild the record. No queued
   blast is sent while a change is still waiting.
 - During a replay, each call that isn't refused shortens the queue, unless the driver crashes.
-- The record has as many slots as the most regions that were ever open at once. Neither list of
-  handles is longer than that, and nor is the replay's copy. Between calls, at most two changes for
-  each slot, and two more, are waiting. These are counts of items, and not of bytes.
+- If at most n regions were ever open at once, the record has room for just n, and its copy for a
+  replay and the lists of handles are no longer. Between calls, at most 2n + 2 changes are waiting.
+  Blasts that are still owed have no limit. These are counts of items, and not of bytes.
 
 **Of the board and what it shows:**
 
@@ -143,6 +147,7 @@ calls.
 
 - That a recovery begins and ends once the faults stop, and that no crash makes the shadow panic.
 - That the simulated driver's faults strike when they should, and spoil what they should.
+- That blasts are still heard after someone else has sounded the horn during an outage.
 - That `==` on boards notices every difference, which the proof about two runs relies on.
 - That memory in bytes doesn't grow with the calls or the crashes, and that a long outage's blasts
   are freed once they've been sounded.
