@@ -55,6 +55,14 @@ fails because of a crash. To watch a recovery, read `phase`, `crash_count` and `
 refused gives the replacement up to 8 queued calls (set that with `Shadow(driver, pace: n)`), so a
 silent application has to poll. Polling also notices a driver that has died between calls.
 
+**The shadow never gives up on its driver.** If every replacement dies before its replay ends, the
+board stays behind and no blast sounds, though the application's calls still succeed. The blasts pile
+up in memory, and a loop that waits for `poll()`, like the one above, never ends. After the driver's
+`start`, a replay takes 2 calls, plus 1 for each open region and 1 more for each that isn't blank.
+That's 8,194 for a full board. The driver then has to live through any changes made meanwhile before
+a blast sounds. To notice this, watch for `crash_count` rising again and again while `poll()` stays
+false. Don't go by `queue_size()`, which counts only blasts until a replacement has started.
+
 **Your own driver** implements the `Driver` trait in driver.stet, and fails with `Crash` when it has
 stopped. Its `start` has to reset the board, and it has to accept all that the table above allows.
 The shadow panics if it refuses such a call. Its board has to keep the horn's last cue through a
@@ -71,7 +79,9 @@ running, or a blast will be lost.
    sent a copy of the record as calls, and new changes queue behind those. The blasts come last.
 4. If the replacement dies too, the shadow goes back to step 2.
 
-A reset can't undo a blast, so each has a cue number, which the board sounds only once.
+A reset can't undo a blast, so each has a cue number, which the board sounds only once. Every blast
+is sounded, however late, with one exception. If a crash interrupts a blast, and someone else uses
+its cue before it's sent again, that one blast may be lost. It's never repeated.
 
 ## Speed
 
@@ -146,8 +156,11 @@ calls.
 ## What's only tested
 
 - That a recovery begins and ends once the faults stop, and that no crash makes the shadow panic.
+- That a replay takes as many calls as this page says, and that the shadow keeps starting drivers
+  that die before it ends.
 - That the simulated driver's faults strike when they should, and spoil what they should.
-- That blasts are still heard after someone else has sounded the horn during an outage.
+- That blasts are still heard after someone else has sounded the horn during an outage, apart from
+  an interrupted one whose cue they used.
 - That `==` on boards notices every difference, which the proof about two runs relies on.
 - That memory in bytes doesn't grow with the calls or the crashes, and that a long outage's blasts
   are freed once they've been sounded.

@@ -131,3 +131,27 @@ test "no blast is lost on a board that an earlier shadow has used" {
   finish_recovery(edit shadow)
   expect shadow.driver.board.blasts == [:alarm, :goal]
 }
+
+test "the shadow keeps trying while every replacement dies on the last call of its replay" {
+  // The layout, the brightness, three regions and the content of two.
+  replay_calls = 2 + 3 + 2
+  var faults: List<Fault> = [first_fault(:before_command)]
+  faults.grow_by(1000, Fault { after_calls: replay_calls, kind: :before_command })
+
+  // This one lives just long enough for its start, its replay and a blast.
+  faults.push(Fault { after_calls: 1 + replay_calls + 1, kind: :before_command })
+  var (shadow, _, _) = new_match(faults)
+  shadow.set_layout(Layout { rows: 1, columns: 9 })
+  _ = shadow.open(Area { row: 0, column: 8, width: 1 })
+  expect shadow.queue_size() == replay_calls - shadow.pace
+
+  shadow.sound_horn(:goal)
+  while shadow.crash_count <= 1000 {
+    expect not shadow.poll()
+    expect shadow.driver.board.blasts.is_empty()
+  }
+
+  finish_recovery(edit shadow)
+  expect shadow.crash_count == 1001
+  expect shadow.driver.board.lines() == ["HOME   0 "] and shadow.driver.board.blasts == [:goal]
+}

@@ -80,7 +80,8 @@ test "goals are still sounded after the horn was tested during an outage" {
 
 type Event = goal | period_end | poll
 
-// The shadow can't tell an overtaken blast from one that was sounded. NOTES.md asks about those.
+// The shadow can't tell an overtaken blast from one that was sounded. Rule 3 in NOTES.md allows it
+// to be lost.
 test "each blast is heard once and in order, unless an alarm overtakes it as it's being sent" (
   outages: List<Outage>,
   events: List<Event>,
