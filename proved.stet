@@ -4,7 +4,7 @@ import ./board { Board, Command }
 import ./display { Area, Brightness, Content, Label, Layout, Refusal, Tone }
 import ./driver { Driver }
 import ./regions { Region }
-import ./scoreboard_shadow { Pace, Shadow }
+import ./scoreboard_shadow { BoardNumber, Pace, Shadow }
 import ./simulation { Fault, SimulatedDriver }
 
 // A text that's accepted comes back as it went in.
@@ -153,13 +153,18 @@ spec fn blasts_of(call: Call) -> [Tone] {
 
 // The crowd hears the blasts that were asked for, once each and in order. It may be behind during a
 // recovery, but not once that ends.
-pub fn sound_blasts<D: Driver>(take driver: D, pace: Pace, calls: [Call]) -> Shadow<D> {
+pub fn sound_blasts<D: Driver>(
+  take driver: D,
+  pace: Pace,
+  board_number: BoardNumber,
+  calls: [Call],
+) -> Shadow<D> {
   spec asked = (old driver).board_horn().heard + calls.flat_map(call => blasts_of(call))
 
   claim if D.is_described { result.horn().heard.is_prefix_of(asked) }
   claim if D.is_described and result.phase is :healthy { result.horn().heard == asked }
 
-  var shadow = Shadow(driver, pace)
+  var shadow = Shadow(driver, pace, board_number)
   for done, call in calls {
     invariant if D.is_described {
       shadow.is_sound()
@@ -197,13 +202,15 @@ pub fn with_and_without_faults(
   start: Board,
   faults: List<Fault>,
   pace: Pace,
+  board_number: BoardNumber,
   calls: [Call],
 ) -> (Run, Run) {
   claim result.0.answers.size == calls.size and result.0.answers == result.1.answers
   claim result.0.board == result.1.board
 
-  var faulty = Shadow(SimulatedDriver(faults, start), pace), faulty_answers = List<Answer>()
-  var faultless = Shadow(SimulatedDriver([], start)), faultless_answers = List<Answer>()
+  var faulty = Shadow(SimulatedDriver(faults, start), pace, board_number)
+  var faultless = Shadow(SimulatedDriver([], start), board_number: board_number)
+  var faulty_answers = List<Answer>(), faultless_answers = List<Answer>()
   for done, call in calls {
     invariant agree(faulty, faultless)
       and faulty_answers == faultless_answers

@@ -21,7 +21,7 @@ test "a run with faults comes to an end, on a board that was left in any state" 
     return
   }
 
-  (faulty, faultless) = with_and_without_faults(start, faults, 2, calls)
+  (faulty, faultless) = with_and_without_faults(start, faults, 2, 0, calls)
   expect faulty.answers == faultless.answers and faulty.board == faultless.board
 }
 
@@ -29,7 +29,7 @@ test "the board's last cue is sounded, and a blast after that causes a panic and
   var start = Board()
   start.execute(:sound_horn(Int.max_value() - 1, :alarm))
   faults: List<Fault> = [Fault { after_calls: each(0..=4), kind: each(FaultKind.all) }]
-  (faulty, _) = with_and_without_faults(start, faults, 2, [:sound_horn(:goal)])
+  (faulty, _) = with_and_without_faults(start, faults, 2, 0, [:sound_horn(:goal)])
   expect faulty.board.blasts == [:alarm, :goal]
   expect_panic(faulty.board, faults, [:sound_horn(:period_end)])
 }
@@ -37,6 +37,6 @@ test "the board's last cue is sounded, and a blast after that causes a panic and
 fn expect_panic(start: Board, faults: List<Fault>, calls: [Call]) {
   sim.allow_panics(1)
   expect tasks.isolated(() => {
-    _ = with_and_without_faults(start, faults, 2, calls)
+    _ = with_and_without_faults(start, faults, 2, 0, calls)
   }) fails tasks.StopReport { .. }
 }

@@ -15,6 +15,10 @@ Region is Equal
 
 type Serial = Int where it >= 0
 
+const max_boards = 256
+
+pub type BoardNumber = Int where 0 <= it < max_boards
+
 // No handle has this serial, so one comparison says whether a slot holds a handle's region.
 const vacant = -1
 
@@ -64,6 +68,7 @@ inline fn Slot.has_room_for(self, content: Content) -> Bool {
 }
 
 pub type Regions {
+  pub readonly board_number: BoardNumber,
   pub readonly slots: List<Slot> = [],
   vacant_slots: List<Size> = [],
   next_serial: Serial = 0,
@@ -93,7 +98,7 @@ pub type Regions {
     }
   }
 
-pub fn Regions.new() -> Regions { Regions {} }
+pub fn Regions.new(board_number: BoardNumber = 0) -> Regions { Regions { board_number } }
 
 // Closes every region. Their handles find nothing from then on.
 pub fn Regions.clear(edit self) {

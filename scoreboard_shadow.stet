@@ -32,6 +32,9 @@ pub type Tone = display.Tone
 // the Shadow that it came from.
 pub type Region = regions.Region
 
+// Which of the application's boards a Shadow is for, from 0 to 255.
+pub type BoardNumber = regions.BoardNumber
+
 pub type Phase =
   | starting   // There's no driver yet. Changes go only to the record.
   | replaying  // A driver is working through the queue. Changes join the end of it.
@@ -45,7 +48,7 @@ pub type Pace = Int where it >= 2
 internal type Record {
   internal readonly brightness: Brightness = display.default_brightness,
   internal readonly layout: Layout = display.default_layout,
-  internal readonly regions: Regions = Regions(),
+  internal readonly regions: Regions,
 }
   // A change of layout relies on this, since it only checks the panels that it switches off.
   claim @regions.is_inside(@layout)
@@ -55,7 +58,7 @@ pub type Shadow<D: Driver> {
   pub readonly phase: Phase = :starting,
   pub readonly crash_count: Int = 0,
   pace: Pace,
-  internal readonly record: Record = Record {},
+  internal readonly record: Record,
   // The current driver's handle for each slot of the record. It's empty unless the driver is
   // healthy, so the search for a handle also tests the phase.
   handles: List<D.Handle> = [],
@@ -106,15 +109,15 @@ pub type Shadow<D: Driver> {
   }
 
 // Takes a driver that hasn't been started, and begins to start it, just as it would a replacement.
-pub fn Shadow.new(take driver: D, pace: Pace = 8) -> Shadow<D> {
-  claim identical(result.record, Record {}) and result.is_small()
+pub fn Shadow.new(take driver: D, pace: Pace = 8, board_number: BoardNumber = 0) -> Shadow<D> {
+  claim identical(result.record, Record { regions: Regions(board_number) }) and result.is_small()
   claim if D.is_described {
     result.is_sound()
       and result.all_blasts() == driver.board_horn().heard
       and result.horn().continues(driver.board_horn())
   }
 
-  var shadow = Shadow { driver, pace }
+  var shadow = Shadow { driver, pace, record: Record { regions: Regions(board_number) } }
   shadow.continue_recovery()
   shadow
 }

@@ -1,7 +1,7 @@
 // Runs the same calls with faults, without faults and on the plain model, and compares the three.
 
 import random
-import scoreboard_shadow { Area, Layout, Pace, Refusal, Region, Shadow, Tone }
+import scoreboard_shadow { Area, BoardNumber, Layout, Pace, Refusal, Region, Shadow, Tone }
 import ../simulation { Fault, FaultKind, SimulatedDriver }
 import ./model { Answer, Call, Model }
 
@@ -43,9 +43,14 @@ fn Application.region(self, pick: model.Pick) -> Region? {
 }
 
 // Returns how many crashes there were.
-fn expect_faults_hidden(calls: [Call], faults: List<Fault>, pace: Pace) -> Int {
-  var faulty = Application { shadow: Shadow(SimulatedDriver(faults), pace) }
-  var faultless = Application { shadow: Shadow(SimulatedDriver()) }
+fn expect_faults_hidden(
+  calls: [Call],
+  faults: List<Fault>,
+  pace: Pace,
+  board_number: BoardNumber = 0,
+) -> Int {
+  var faulty = Application { shadow: Shadow(SimulatedDriver(faults), pace, board_number) }
+  var faultless = Application { shadow: Shadow(SimulatedDriver(), board_number: board_number) }
   var plain = Model(), most_regions = 0, was_healthy = false
   for call in calls {
     answer = plain.answer(call)
@@ -148,11 +153,11 @@ fn random_call(edit rng: random.Rng, rows: Int, columns: Int) -> Call {
   }
 }
 
-test "a long, busy match is answered alike" (seed: Int) {
+test "a long, busy match is answered alike" (seed: Int, board_number: BoardNumber) {
   set_time_limit(120s)
   var rng = random.new(seed)
   (rows, columns) = if rng.chance(0.5) { (2, 12) } else { (64, 64) }
   calls = List.filled_by(600, _ => random_call(edit rng, rows, columns))
   faults = simulation.random_faults(seed, 40, max_gap: rng.between(5, 150))
-  expect expect_faults_hidden(calls, faults, rng.between(2, 10)) >= 1
+  expect expect_faults_hidden(calls, faults, rng.between(2, 10), board_number) >= 1
 }
