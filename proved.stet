@@ -147,6 +147,42 @@ pub fn close_then_edit<D: Driver>(edit shadow: Shadow<D>, closed: Region, calls:
   for call in calls { _ = answer(edit shadow, call) }
 }
 
+// Boards with different numbers never give equal handles, whatever each has been through.
+pub fn open_on_both<D: Driver, E: Driver>(
+  edit north: Shadow<D>,
+  north_area: Area,
+  edit south: Shadow<E>,
+  south_area: Area,
+) -> (Region, Region) {
+  claim if succeeds and north.board_number() != south.board_number() { result.0 != result.1 }
+
+  (north.open(north_area), south.open(south_area))
+}
+
+// Another board's handle never reads, changes or closes a region, whatever each board has been
+// through. It's refused as a closed one is, and the refusal changes nothing.
+pub fn open_then_mix_up<D: Driver, E: Driver>(
+  edit north: Shadow<D>,
+  area: Area,
+  edit south: Shadow<E>,
+  call: Call,
+) -> (Region, Answer) {
+  claim if succeeds and north.board_number() != south.board_number() and names(call, result.0) {
+    result.1 == :refused(refusal_if_closed(call)) and identical(south, old south)
+  }
+
+  (north.open(area), answer(edit south, call))
+}
+
+spec fn names(call: Call, region: Region) -> Bool {
+  edits(call, region) or call is :content(named) and named == region
+}
+
+// A text that no region could show is refused before its handle is looked at.
+spec fn refusal_if_closed(call: Call) -> Refusal {
+  if call is :show_text(_, text) and Label(text) fails refusal { refusal } else { :unknown_region }
+}
+
 spec fn blasts_of(call: Call) -> [Tone] {
   if call is :sound_horn(tone) { [tone] } else { [] }
 }

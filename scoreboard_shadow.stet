@@ -83,6 +83,8 @@ pub type Shadow<D: Driver> {
   claim every method except [set_brightness, set_layout, open, close, show, show_text, add] {
     identical(@record, old @record)
   }
+  // A Shadow keeps the number that it was made with.
+  claim every method { @board_number() == old @board_number() }
   // A refused call changes nothing, and doesn't reach the driver.
   claim every pub method {
     if fails { identical(self, old self) }
@@ -111,6 +113,7 @@ pub type Shadow<D: Driver> {
 // Takes a driver that hasn't been started, and begins to start it, just as it would a replacement.
 pub fn Shadow.new(take driver: D, pace: Pace = 8, board_number: BoardNumber = 0) -> Shadow<D> {
   claim identical(result.record, Record { regions: Regions(board_number) }) and result.is_small()
+  claim result.board_number() == board_number
   claim if D.is_described {
     result.is_sound()
       and result.all_blasts() == driver.board_horn().heard

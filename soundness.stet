@@ -118,6 +118,8 @@ proof fn mirror_accepts<D: Driver>(current: D, handles: [D.Handle], state: State
   }
 }
 
+internal spec fn Shadow.board_number(self) -> Int { @record.regions.board_number }
+
 internal spec fn Shadow.slot_count(self) -> Int { @record.regions.slots.size }
 
 // Whether all that the shadow keeps, apart from its blasts, is limited by the record's slots. A new
