@@ -1,29 +1,29 @@
 # Notes
 
 ## Open questions
-- Should a Shadow refuse another Shadow's handle? Today it can't tell. With two boards, the first
-  handle from one reaches the first region of the other, so a mixed-up handle scores on the wrong
-  region without warning. To refuse it, each Shadow would need a name from the application, since
-  rule 1 has two runs give equal handles.
+None.
 
 ## Rules that must always hold
-1. The application can't tell that the driver crashed. It gets the same answers, handles and refusals
-   as in a run without faults.
+1. The application can't tell that the driver crashed. Whatever its board number, it gets the same
+   answers, handles and refusals as in a run without faults.
 2. Once recovery ends, the board is just as it would be after a run without faults.
 3. No goal is lost or counted twice, and no horn blast is lost, repeated or out of order, however
    many replacements die. There's one exception. If a crash interrupts a blast, and someone else uses
    its cue before it's sent again, that one blast may be lost. It's never repeated.
-4. A handle works until the application closes it, and never reaches another region.
+4. A handle works until the application closes it, and never reaches another region. With several
+   Shadows, that takes a different board number for each.
 5. Sending the board a command twice is the same as sending it once.
 6. The shadow's memory follows the open regions and the blasts that are still owed, and not the
    number of calls or crashes.
 7. A refused call changes nothing.
+8. A handle from a board with another number never reads, changes or closes a region of this one.
+   It's refused just as a closed handle is, and never equals a handle of this board's.
 
 ## Other rules
 - Numbers may be negative, and the minus sign takes a panel.
 - A blank region isn't a zero, so `add` refuses it until it has been shown a number.
-- A brightness, layout or area that's outside its type's range is the caller's bug, and panics where
-  it's made. It isn't a `Refusal`.
+- A brightness, layout, area or board number that's outside its type's range is the caller's bug,
+  and panics where it's made. It isn't a `Refusal`.
 - A refused call never reaches the driver, and doesn't advance a recovery.
 - A new Shadow resets the board, and can be used before its first driver has started.
 - The board has to match only once recovery ends. Until then the crowd may see it go blank and fill

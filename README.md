@@ -47,9 +47,21 @@ right or a text at its left.
 | `brightness()`, `layout()`, `content(region)` | Ask the driver, or the record if it's down | |
 | `poll()` | Continues a recovery, and returns true once the board is up to date | |
 
-A closed region's handle is always refused. Use a handle only with the Shadow that gave it, since
-another may take it for one of its own regions. A refused call fails with a `Refusal`, and no call
+A closed region's handle is always refused. A refused call fails with a `Refusal`, and no call
 fails because of a crash. To watch a recovery, read `phase`, `crash_count` and `queue_size()`.
+
+**With several boards, give each Shadow its own number,** from 0 to 255. A Shadow treats a handle
+from a board with another number just as it treats a closed one.
+
+```stet
+var north = Shadow(SimulatedDriver(), board_number: 1)
+var south = Shadow(SimulatedDriver(), board_number: 2)
+north_home = north.open(Area { row: 0, column: 0, width: 3 })
+south.close(north_home) catch refusal { Console.print("{refusal}") }  // that region isn't open
+```
+
+The number is 0 if you leave it out. Shadows that share a number can't tell their handles apart, so
+one may take the other's handle for one of its own regions.
 
 **Call `poll()` when you're idle.** There's no thread. During a recovery, each call that isn't
 refused gives the replacement up to 8 queued calls (set that with `Shadow(driver, pace: n)`), so a
@@ -106,7 +118,8 @@ The proofs cover calls that return. They don't say that the shadow can't panic, 
 ends. They also assume that only the shadow's calls change the board. So they leave out a driver that
 dies between calls, and anyone else who sounds the horn.
 
-**With the simulated driver,** for any calls, any faults, any pace and any board to start from:
+**With the simulated driver,** for any calls, faults, pace and board number, and any board to start
+from:
 
 - The application gets the same answers, handles and refusals as in a run without faults. That
   leaves out `poll`'s result, `phase`, `crash_count` and `queue_size()`, which report on recovery.
@@ -122,10 +135,12 @@ dies between calls, and anyone else who sounds the horn.
 
 **With any driver at all:**
 
-- A call is refused just when the table above says, or its handle is closed, and the `Refusal` gives
-  the reason. A refused call changes nothing, in the shadow or its driver. Any other call has just
-  its own effect on the record, so `add` counts its points once. No crash, replay or query alters
-  the record.
+- A call is refused just when the table above says, or its handle finds no open region, and the
+  `Refusal` gives the reason. A refused call changes nothing, in the shadow or its driver. Any other
+  call has just its own effect on the record, so `add` counts its points once. No crash, replay or
+  query alters the record.
+- Shadows with different board numbers never give equal handles. Each refuses the other's just as it
+  would a closed one, in every call and phase, however many regions either has opened and closed.
 - Open regions never overlap, and are always inside the layout. Closing one frees its panels.
 - In the record, a handle keeps its area and its content until a call changes or closes that region.
   Once it's closed, it never finds a region again.
@@ -175,4 +190,5 @@ an application with its own driver can still be proved.
 
 The shadow panics if its driver refuses a call that the rules allow, or if it has a blast to send
 and the board's cue is already the largest Int. Indexes and arithmetic that the compiler hasn't
-proved safe are checked too.
+proved safe are checked too. So a Shadow never gives out a handle twice: it would panic after about
+2^55 opens, which is 11 years at 100 million a second.

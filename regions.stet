@@ -8,7 +8,8 @@ import ./display { Area, Content, Layout, OpenRegion, Refusal }
 import ./state { placed }
 
 // Refers to an open region. No serial is given out twice, so once the region has been closed, its
-// handle finds nothing, even after another region has taken the slot.
+// handle finds nothing, even after another region has taken the slot. Each board number has serials
+// of its own, so the same comparison refuses another board's handle.
 pub type Region { internal readonly slot: Size, serial: Serial }
 
 Region is Equal
@@ -71,7 +72,7 @@ pub type Regions {
   pub readonly board_number: BoardNumber,
   pub readonly slots: List<Slot> = [],
   vacant_slots: List<Size> = [],
-  next_serial: Serial = 0,
+  next_serial: Serial,
   // For each row, a bit for each column that an open region covers.
   covered: [u64; display.max_rows] = [0; display.max_rows],
 }
@@ -81,6 +82,11 @@ pub type Regions {
     every j in 0..i { @vacant_slots[i] != @vacant_slots[j] }
   }
   claim every slot in @slots { slot.serial < @next_serial }
+  // Boards with different numbers share no serial.
+  claim @next_serial % max_boards == @board_number
+  claim every slot in @slots {
+    not slot.is_open() or slot.serial % max_boards == @board_number
+  }
   // Every vacant slot is listed, so the count is right.
   claim @slots.size - @vacant_slots.size == @slots.count(slot => slot.is_open())
   // No two open regions share a panel.
@@ -98,7 +104,9 @@ pub type Regions {
     }
   }
 
-pub fn Regions.new(board_number: BoardNumber = 0) -> Regions { Regions { board_number } }
+pub fn Regions.new(board_number: BoardNumber = 0) -> Regions {
+  Regions { board_number, next_serial: board_number }
+}
 
 // Closes every region. Their handles find nothing from then on.
 pub fn Regions.clear(edit self) {
@@ -178,7 +186,7 @@ pub inline fn Regions.open(edit self, area: Area, layout: Layout) -> Region fail
 
   @covered[area.row] |= columns
   serial = @next_serial
-  @next_serial += 1
+  @next_serial += max_boards
   if @vacant_slots.pop() is some(slot) {
     @slots[slot] = Slot(serial, area)
     Region { slot, serial }

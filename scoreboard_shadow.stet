@@ -28,8 +28,8 @@ pub type Layout = display.Layout
 pub type Refusal = display.Refusal
 pub type Tone = display.Tone
 
-// The application's handle for an open region. It outlives any number of drivers. Use it only with
-// the Shadow that it came from.
+// The application's handle for an open region. It outlives any number of drivers. A Shadow with
+// another board number refuses it, but one with the same number may take it for one of its own.
 pub type Region = regions.Region
 
 // Which of the application's boards a Shadow is for, from 0 to 255.
