@@ -14,10 +14,18 @@ None.
    Shadows, that takes a different board number for each.
 5. Sending the board a command twice is the same as sending it once.
 6. The shadow's memory follows the open regions and the blasts that are still owed, and not the
-   number of calls or crashes.
+   number of calls or crashes. Once an update has reached the board, none is kept for its steps.
 7. A refused call changes nothing.
 8. A handle from a board with another number never reads, changes or closes a region of this one.
    It's refused just as a closed handle is, and never equals a handle of this board's.
+9. An update takes effect whole and exactly once, or is refused and changes nothing, not even the
+   handles that later opens give. Its answer is the same as in a run without faults.
+10. Garbage aside, the simulated board shows only pictures that a run without faults shows between
+    the application's calls, and in the same order, though it may skip some. A new Shadow may leave
+    up what it finds on the board until it's first healthy.
+11. An update's blasts sound in order, and only once the crowd can see all of it.
+12. During a replay, each call that isn't refused shortens the queue, even an update of many steps.
+13. A driver that can't hold a picture still builds, and gives the same answers and final board.
 
 ## Other rules
 - Numbers may be negative, and the minus sign takes a panel.
@@ -26,11 +34,17 @@ None.
   and panics where it's made. It isn't a `Refusal`.
 - A refused call never reaches the driver, and doesn't advance a recovery.
 - A new Shadow resets the board, and can be used before its first driver has started.
-- The board has to match only once recovery ends. Until then the crowd may see it go blank and fill
-  in again, and a score that was superseded during the outage may never be shown.
+- After a crash, the last picture stays up until a replacement has caught up with the application's
+  changes. The new one doesn't wait for the blasts that are owed.
+- A score or an update that was superseded during an outage may never be shown. Its blasts still
+  sound, once the later picture is up.
+- An open step that's wrong in both its area and its content is refused for its area.
 - The shadow never gives up on its driver, even if every replacement dies before its replay ends.
 - Every blast is sounded, however late.
 - A blast that's queued during a recovery sounds only once the rest of the board is up to date.
 - If the board's cue has moved on during an outage, the shadow counts on from there.
 - The shadow panics when it comes to send a blast to a board whose cue is already the largest Int.
 - A fault may garble anything that can be set, but never sounds the horn by itself.
+- Wild writes garble the picture that's up, and uncover nothing that was being drawn behind it. The
+  garbage stays until a whole picture replaces it.
+- The board's `:reset`, and so a driver's plain `start`, ends any hold on the picture.
