@@ -6,6 +6,9 @@
 //
 // Nobody sees most of what a clock shows. So the board keeps a driver's regions as they were given,
 // and only draws them when its panels are read, compared or written to.
+//
+// Commands change a draft, which the crowd normally sees at once. While the picture is held, it
+// stays up, and the draft changes out of sight.
 
 pub module
 
@@ -19,26 +22,41 @@ pub type Command =
   | write(Area, Glyphs)
   | sound_horn(Int, Tone)
 
+// What the crowd sees. The panels come as a line for each row of the layout.
+pub data Picture { brightness: Brightness, layout: Layout, lines: List<Text> }
+
 pub type Board {
+  // These two are what the crowd sees.
   pub readonly brightness: Brightness = display.default_brightness,
   pub readonly layout: Layout = display.default_layout,
-  // What the panels show where there's no region.
+  // These two are what was last set.
+  pub readonly draft_brightness: Brightness = display.default_brightness,
+  pub readonly draft_layout: Layout = display.default_layout,
+  // What the draft's panels show where there's no region.
   background: Panels = blank_panels,
   internal readonly regions: Regions = Regions(),
+  held: HeldPanels? = none,
   pub readonly last_cue: Int = 0,
   // What the crowd has heard, oldest first.
   pub readonly blasts: List<Tone> = [],
 }
+  claim @held is not none or @brightness == @draft_brightness and @layout == @draft_layout
+
+// The draft's panels as they were when a hold began. Copying them is cheaper than drawing them.
+type HeldPanels { background: Panels, regions: Regions }
 
 // Two boards are equal if their settings, horns and panels are, whichever regions they have. That
-// includes the panels that are switched off.
+// includes the panels that are switched off, and both a held picture and the draft behind it.
 pub Board is Equal {
   fn equals(self, other: Board) -> Bool {
     @brightness == other.brightness
       and @layout == other.layout
+      and @draft_brightness == other.draft_brightness
+      and @draft_layout == other.draft_layout
       and @last_cue == other.last_cue
       and @blasts == other.blasts
       and @panels() == other.panels()
+      and @held_panels() == other.held_panels()
   }
 }
 
@@ -60,14 +78,19 @@ pub inline fn Board.execute(edit self, command: Command) {
 
   match command {
     // A reset leaves the cue alone, or a blast that was repeated after one would sound again.
+    // It ends a hold, or a driver that knows nothing of holds could never show anything.
     :reset => {
-      @brightness = display.default_brightness
-      @layout = display.default_layout
-      @background = blank_panels
-      @regions.clear()
+      @reset_draft()
+      @release_picture()
     }
-    :set_brightness(level) => @brightness = level
-    :set_layout(layout) => @layout = layout
+    :set_brightness(level) => {
+      @draft_brightness = level
+      if @held is none { @brightness = level }
+    }
+    :set_layout(layout) => {
+      @draft_layout = layout
+      if @held is none { @layout = layout }
+    }
     :write(area, glyphs) => {
       if not @regions.slots.is_empty() { @flatten() }
 
@@ -82,10 +105,42 @@ pub inline fn Board.execute(edit self, command: Command) {
   }
 }
 
+// Keeps the picture that's up until it's released, or the board is reset.
+//
+// The commands for holds aren't cases of Command, so that an importer's match on one still builds.
+pub fn Board.hold_picture(edit self) {
+  if @held is none {
+    @held = HeldPanels { background: @background, regions: @regions }
+  }
+}
+
+// Holds the picture, and resets the draft behind it.
+pub fn Board.reset_draft(edit self) {
+  @hold_picture()
+  @draft_brightness = display.default_brightness
+  @draft_layout = display.default_layout
+  @background = blank_panels
+  @regions.clear()
+}
+
+// Shows the whole draft at once, and each later command as it comes.
+pub fn Board.release_picture(edit self) {
+  (@brightness, @layout) = (@draft_brightness, @draft_layout)
+  @held = none
+}
+
+// Ends a hold without changing the picture, which takes the draft's place.
+internal fn Board.discard_draft(edit self) {
+  @background = @held_panels() else return
+  @regions.clear()
+  (@draft_brightness, @draft_layout) = (@brightness, @layout)
+  @held = none
+}
+
 // These three are the commands for a driver's regions. A repeated open or close is refused, and so
 // changes nothing.
 internal inline fn Board.open(edit self, area: Area) -> Region fails Refusal {
-  @regions.open(area, @layout)
+  @regions.open(area, @draft_layout)
 }
 
 internal inline fn Board.close(edit self, region: Region) fails Refusal { @regions.close(region) }
@@ -94,21 +149,33 @@ internal inline fn Board.show(edit self, region: Region, content: Content) fails
   @regions.show(region, content)
 }
 
+pub fn Board.picture(self) -> Picture {
+  Picture { brightness: @brightness, layout: @layout, lines: @lines() }
+}
+
 // Returns what the crowd sees, with a line for each row of the layout.
 pub fn Board.lines(self) -> List<Text> {
-  panels = @panels()
+  panels = @held_panels() else @panels()
   List.filled_by(@layout.rows, row => panels[row * row_size..][..@layout.columns].utf8_lossy())
 }
 
 internal spec fn Board.shows_only_regions(self) -> Bool {
-  @background == blank_panels and @regions.is_inside(@layout)
+  @background == blank_panels and @regions.is_inside(@draft_layout)
 }
 
+// Returns the draft's panels.
 fn Board.panels(self) -> Panels {
   claim is_drawing_of(result, @background, @regions.slots)
 
   var panels = copy @background
   draw_regions(edit panels, @regions)
+  panels
+}
+
+fn Board.held_panels(self) -> Panels? {
+  held = try @held
+  var panels = copy held.background
+  draw_regions(edit panels, held.regions)
   panels
 }
 

@@ -103,3 +103,65 @@ test "a write makes boards differ just when some layout would show it" (
     expect (board == other) == (whole_lines(board) == whole_lines(other))
   }
 }
+
+test "a held picture stays up, and then the whole draft appears" (
+  before: List<Command>,
+  behind: List<Command>,
+) {
+  var board = Board()
+  for command in before { board.execute(command) }
+  var unheld = copy board
+  picture = board.picture()
+  for command in behind {
+    board.hold_picture()
+    if command is :reset { board.reset_draft() } else { board.execute(command) }
+    unheld.execute(command)
+    expect board.picture() == picture
+  }
+
+  for _ in 0..2 {
+    board.release_picture()
+    expect board.picture() == unheld.picture() and board == unheld
+  }
+}
+
+test "a held picture keeps its settings and its regions" {
+  var board = Board()
+  layout = Layout { rows: 1, columns: 4 }
+  board.execute(:set_layout(layout))
+  board.execute(:set_brightness(40))
+  score = board.open(Area { row: 0, column: 0, width: 3 })
+  board.show(score, :number(7))
+  board.hold_picture()
+  board.show(score, :number(8))
+  if each(true, false) { board.reset_draft() }
+  if each(true, false) { board.discard_draft() }
+  expect board.picture() == Picture { brightness: 40, layout, lines: ["  7 "] }
+  expect (board.brightness, board.layout) == (40, layout) and board.lines() == ["  7 "]
+}
+
+test "a reset ends a hold" {
+  var board = Board()
+  board.execute(write_text(0, 0, "x"))
+  board.hold_picture()
+  board.execute(:reset)
+  expect board == Board()
+}
+
+test "boards differ if just one is held, or if their held pictures or their drafts do" {
+  change = each(
+    Command.set_brightness(99),
+    Command.set_layout(Layout { rows: 8, columns: 31 }),
+    write_text(63, 63, "x"),
+  )
+
+  var board = Board(), other_picture = Board()
+  board.hold_picture()
+  expect board != Board()
+
+  var other_draft = copy board
+  other_draft.execute(change)
+  other_picture.execute(change)
+  other_picture.reset_draft()
+  expect board != other_draft and board != other_picture
+}
