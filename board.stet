@@ -159,6 +159,8 @@ pub fn Board.lines(self) -> List<Text> {
   List.filled_by(@layout.rows, row => panels[row * row_size..][..@layout.columns].utf8_lossy())
 }
 
+pub spec fn Board.is_picture_held(self) -> Bool { @held is not none }
+
 internal spec fn Board.shows_only_regions(self) -> Bool {
   @background == blank_panels and @regions.is_inside(@draft_layout)
 }

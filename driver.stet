@@ -37,6 +37,9 @@ pub trait Driver: Owned {
   spec board_settings(self) -> Settings? { none }
   spec board_region(self, _handle: Self.Handle) -> OpenRegion? { none }
 
+  // While this is true, those two describe the draft, which the crowd can't see yet.
+  spec is_picture_held(self) -> Bool { false }
+
   // Starts a new driver, or checks on one that's loading, without waiting for it. When it's ready,
   // the board has been reset, and has no open regions.
   start(edit self) -> Startup fails Crash
@@ -44,6 +47,34 @@ pub trait Driver: Owned {
     claim if Self.is_described and succeeds and result is :ready(cue) {
       cue == @board_horn().cue and is_reset(self)
     }
+
+  // To show the crowd only whole pictures, a driver gives all of the next three.
+  //
+  // This is `start`, but the picture that's up is held, and the board is reset behind it.
+  start_behind_picture(edit self) -> Startup fails Crash {
+    claim @board_horn() == old @board_horn()
+    claim if Self.is_described and succeeds and result is :ready(cue) {
+      cue == @board_horn().cue and is_reset(self)
+    }
+
+    @start()
+  }
+
+  // Keeps the picture that's up, even through a crash. Later calls change a draft behind it.
+  hold_picture(edit self) fails Crash {
+    claim @board_horn() == old @board_horn()
+    claim if old @board_settings() is some(before) and succeeds {
+      @board_settings() == before and keeps_regions(old self, self)
+    }
+  }
+
+  // Shows the whole draft at once, and each later call as it comes.
+  release_picture(edit self) fails Crash {
+    claim @board_horn() == old @board_horn()
+    claim if old @board_settings() is some(before) and succeeds {
+      @board_settings() == before and keeps_regions(old self, self) and not @is_picture_held()
+    }
+  }
 
   set_brightness(edit self, level: Brightness) fails Crash
     claim @board_horn() == old @board_horn()
@@ -151,10 +182,15 @@ pub spec fn has_room_for<D: Driver>(driver: D, area: Area) -> Bool {
   }
 }
 
-// Whether a call left the board with these settings, and left every region alone.
+pub spec fn keeps_regions<D: Driver>(before: D, after: D) -> Bool {
+  every handle: D.Handle { after.board_region(handle) == before.board_region(handle) }
+}
+
+// Whether a call left the board with these settings, and left all else alone.
 pub spec fn changes_settings<D: Driver>(before: D, after: D, settings: Settings) -> Bool {
   after.board_settings() == settings
-    and every handle: D.Handle { after.board_region(handle) == before.board_region(handle) }
+    and keeps_regions(before, after)
+    and after.is_picture_held() == before.is_picture_held()
 }
 
 // Whether a call left one handle with this region, and left all else alone.
@@ -165,6 +201,7 @@ pub spec fn changes_region<D: Driver>(
   region: OpenRegion?,
 ) -> Bool {
   after.board_settings() == before.board_settings()
+    and after.is_picture_held() == before.is_picture_held()
     and after.board_region(handle) == region
     and every other: D.Handle {
       identical(other, handle) or after.board_region(other) == before.board_region(other)

@@ -73,31 +73,24 @@ pub SimulatedDriver is Driver {
 
   spec fn board_settings(self) -> Settings? {
     if not (@is_running and @board.shows_only_regions()) { return none }
-    Settings { brightness: @board.brightness, layout: @board.layout }
+    Settings { brightness: @board.draft_brightness, layout: @board.draft_layout }
   }
 
   spec fn board_region(self, handle: DriverHandle) -> OpenRegion? {
     @board.regions.lookup(handle.region)
   }
 
-  fn start(edit self) -> Startup fails Crash {
-    if @loading_polls_left > 0 {
-      @loading_polls_left -= 1
-      return :loading
-    }
+  spec fn is_picture_held(self) -> Bool { @board.is_picture_held() }
 
-    if not @is_running {
-      @is_running = true
-      @safe_calls = if @faults.get(@next_fault) is some(fault) {
-        fault.after_calls
-      } else {
-        Int.max_value()
-      }
-    }
+  fn start(edit self) -> Startup fails Crash { @start_with((edit board) => board.execute(:reset)) }
 
-    @call((edit board) => board.execute(:reset))
-    :ready(@board.last_cue)
+  fn start_behind_picture(edit self) -> Startup fails Crash {
+    @start_with((edit board) => board.reset_draft())
   }
+
+  fn hold_picture(edit self) fails Crash { @call((edit board) => board.hold_picture()) }
+
+  fn release_picture(edit self) fails Crash { @call((edit board) => board.release_picture()) }
 
   inline fn set_brightness(edit self, level: Brightness) fails Crash {
     @call((edit board) => board.execute(:set_brightness(level)))
@@ -106,7 +99,7 @@ pub SimulatedDriver is Driver {
   fn set_layout(edit self, layout: Layout) fails Crash | Refusal {
     proof has_a_handle_for_each_region(self)
     @call((edit board) => {
-      board.regions.check_layout(board.layout, layout)
+      board.regions.check_layout(board.draft_layout, layout)
       board.execute(:set_layout(layout))
     })
   }
@@ -150,14 +143,33 @@ pub SimulatedDriver is Driver {
   }
 
   inline fn brightness(edit self) -> Brightness fails Crash {
-    @call((edit board) => board.brightness)
+    @call((edit board) => board.draft_brightness)
   }
 
-  inline fn layout(edit self) -> Layout fails Crash { @call((edit board) => board.layout) }
+  inline fn layout(edit self) -> Layout fails Crash { @call((edit board) => board.draft_layout) }
 
   inline fn content(edit self, handle: DriverHandle) -> Content fails Crash | Refusal {
     @call((edit board) => board.regions.content(handle.region))
   }
+}
+
+fn SimulatedDriver.start_with(edit self, reset: fn(edit Board)) -> Startup fails Crash {
+  if @loading_polls_left > 0 {
+    @loading_polls_left -= 1
+    return :loading
+  }
+
+  if not @is_running {
+    @is_running = true
+    @safe_calls = if @faults.get(@next_fault) is some(fault) {
+      fault.after_calls
+    } else {
+      Int.max_value()
+    }
+  }
+
+  @call(reset)
+  :ready(@board.last_cue)
 }
 
 // Does one call's work on the board, unless the driver has stopped or a fault is due.
@@ -189,6 +201,7 @@ fn SimulatedDriver.crash_during<T, E>(edit self, work: fn(edit Board) -> T fails
 // Spoils everything that can be set. It doesn't sound the horn, which no recovery could undo.
 // Inlining this makes its caller too large to be copied into each of the driver's calls.
 inline fn SimulatedDriver.scribble(edit self) {
+  @board.discard_draft()
   @board.execute(:set_brightness(1))
   @board.execute(:set_layout(Layout { rows: 3, columns: 5 }))
   for row in 0..display.max_rows {

@@ -79,3 +79,33 @@ test "random faults come in every kind, both close together and far apart" {
   expect faults.count(fault => fault.after_calls > 500) >= 10
   expect random_faults(1, 3, 0).all(fault => fault.after_calls == 0)
 }
+
+test "a held picture outlives its driver, and any that die as they start behind it" {
+  kind = each(FaultKind.before_command, FaultKind.before_reply)
+  var driver =
+    started(SimulatedDriver([Fault { after_calls: 5, kind }, Fault { after_calls: 0, kind }]))
+  score = driver.open(Area { row: 0, column: 0, width: 2 })
+  driver.show(score, :number(7))
+  picture = driver.board.picture()
+  driver.hold_picture()
+  expect driver.add(score, 1) fails Crash {}
+  expect driver.start_behind_picture() fails Crash {}
+  expect driver.start_behind_picture() == :ready(0)
+  expect driver.layout() == display.default_layout and driver.board.picture() == picture
+
+  driver.release_picture()
+  expect driver.board == Board()
+}
+
+test "wild writes garble a held picture, and uncover nothing of its draft" {
+  var driver = started(SimulatedDriver([Fault { after_calls: 8, kind: :wild_writes }]))
+  driver.set_layout(display.default_layout)
+  score = driver.open(Area { row: 2, column: 0, width: 2 })
+  driver.show(score, :number(7))
+  driver.hold_picture()
+  driver.show(score, :number(8))
+  driver.hold_picture()
+  expect driver.release_picture() fails Crash {}
+  expect driver.start_behind_picture() == :ready(0)
+  expect driver.board.lines() == ["#####", " ####", " 7###"] and driver.board.brightness == 1
+}

@@ -3,7 +3,7 @@
 
 import random
 import scoreboard_shadow { Area, Content, Label, Layout, Refusal, Region, Shadow }
-import ../board { Board, Command }
+import ../board { Board, Command, Picture }
 import ../driver { Crash, Driver }
 import ../simulation { Fault, SimulatedDriver }
 import ./plain/plain_board
@@ -60,15 +60,24 @@ fn described(call: fn() -> Text fails Crash | Refusal) -> Text {
   }
 }
 
+fn expect_same_picture(tuned: Board, plain: plain_board.Board) {
+  seen = plain.seen()
+  expect tuned.picture()
+    == Picture { brightness: seen.brightness, layout: seen.layout, lines: seen.lines() }
+}
+
 fn expect_same_board(tuned: Board, plain: plain_board.Board) {
-  expect (tuned.brightness, tuned.layout) == (plain.brightness, plain.layout)
+  expect_same_picture(tuned, plain)
   expect (tuned.last_cue, tuned.blasts) == (plain.last_cue, plain.blasts)
 
-  // A larger layout reveals the panels that are switched off.
+  // A release reveals the draft, and then a larger layout reveals the panels that are switched off.
   var whole_tuned = copy tuned, whole_plain = copy plain
+  whole_tuned.release_picture()
+  whole_plain.release_picture()
+  expect_same_picture(whole_tuned, whole_plain)
   whole_tuned.execute(:set_layout(whole_board))
   whole_plain.execute(:set_layout(whole_board))
-  expect tuned.lines() == plain.lines() and whole_tuned.lines() == whole_plain.lines()
+  expect_same_picture(whole_tuned, whole_plain)
 }
 
 type Shadows {
@@ -154,8 +163,9 @@ fn call_driver<D: Driver>(
   edit rng: random.Rng,
   space: Layout,
 ) -> Text {
-  choice = rng.below(20)
-  if choice == 0 { return "{driver.start()}" }
+  choice = rng.below(22)
+  if choice == 0 and rng.chance(0.5) { return "{driver.start()}" }
+  if choice == 0 { return "{driver.start_behind_picture()}" }
   if choice < 5 or handles.is_empty() {
     handles.push(driver.open(random_area(edit rng, space)))
     return "opened"
@@ -170,6 +180,8 @@ fn call_driver<D: Driver>(
     16 => driver.set_layout(random_layout(edit rng, space))
     17 => driver.set_brightness(rng.between(0, 100))
     18 => driver.sound_horn(rng.below(50), :goal)
+    19 => driver.hold_picture()
+    20 => driver.release_picture()
     else => return "{driver.brightness()} {driver.layout()}"
   }
 

@@ -43,6 +43,31 @@ pub SimulatedDriver is Driver {
     @reply(Startup.ready(@board.last_cue))
   }
 
+  fn start_behind_picture(edit self) -> Startup fails Crash {
+    if @loading_polls_left > 0 {
+      @loading_polls_left -= 1
+      return :loading
+    }
+
+    @is_running = true
+    @begin_call()
+    @memory.reset()
+    @board.reset_draft()
+    @reply(Startup.ready(@board.last_cue))
+  }
+
+  fn hold_picture(edit self) fails Crash {
+    @begin_call()
+    @board.hold_picture()
+    @check_running()
+  }
+
+  fn release_picture(edit self) fails Crash {
+    @begin_call()
+    @board.release_picture()
+    @check_running()
+  }
+
   fn set_brightness(edit self, level: Brightness) fails Crash {
     @begin_call()
     @memory.brightness = level
@@ -146,6 +171,7 @@ fn calls_until_first(faults: Deque<Fault>) -> Int {
 }
 
 fn SimulatedDriver.scribble(edit self) {
+  @board.discard_draft()
   @board.execute(:set_brightness(1))
   @board.execute(:set_layout(Layout { rows: 3, columns: 5 }))
   for row in 0..display.max_rows {
