@@ -16,7 +16,7 @@ import stadium/scoreboard_shadow/simulation { Fault, SimulatedDriver }
 
 fn main() {
   // The driver will put the goal on the board, and die before it can say so.
-  var shadow = Shadow(SimulatedDriver([Fault { after_calls: 5, kind: :before_reply }]))
+  var shadow = Shadow(SimulatedDriver([Fault { after_calls: 6, kind: :before_reply }]))
   home = shadow.open(Area { row: 0, column: 0, width: 3 })
   shadow.show(home, :number(0))
   Console.print("score {shadow.add(home, 1)}")  // score 1

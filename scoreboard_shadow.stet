@@ -3,7 +3,8 @@
 // A Shadow writes each change to its record first, and then passes it to the driver. So the record
 // is always what the application believes, and a call that a crash interrupts is already in it. The
 // shadow never retries such a call. The replacement resets the board and is told the record, so it
-// doesn't matter how far the call got.
+// doesn't matter how far the call got. It does that behind the last picture, which stays up until
+// the replacement has caught up.
 //
 // A horn blast isn't a setting, and no reset undoes it. So it stays queued until a driver confirms
 // it, and is sent with the same cue each time, which the board sounds only once.
@@ -66,6 +67,8 @@ pub type Shadow<D: Driver> {
   // that had the slot when the change was made.
   replay_handles: List<D.Handle> = [],
   replay: Replay = Replay(),
+  // Whether the current driver has been told to hold the picture, and not yet to release it.
+  is_holding: Bool = false,
   // The changes that were made since the replay began. They follow it.
   queue: Deque<Change> = Deque(),
   // The blasts that no driver has confirmed, oldest first. Only the first can have been sounded.
@@ -307,7 +310,9 @@ pub fn Shadow.poll(edit self) -> Bool {
 pub fn Shadow.region_count(self) -> Int { @record.regions.count() }
 
 // Returns how many calls are waiting for a driver.
-pub fn Shadow.queue_size(self) -> Int { @replay.calls_left + @queue.size + @blasts.size }
+pub fn Shadow.queue_size(self) -> Int { @waiting_changes() + @blasts.size }
+
+fn Shadow.waiting_changes(self) -> Int { @replay.calls_left + @queue.size }
 
 fn Shadow.defer(edit self, change: Change) {
   // A healthy driver has a handle for every open region, so nothing is deferred while it runs.
@@ -319,6 +324,10 @@ fn Shadow.defer(edit self, change: Change) {
   // A replay that hasn't begun will find this change in the record, unless it's superseded first.
   if @phase is :replaying { @queue.push_back(change) }
   @continue_recovery()
+}
+
+inline fn Shadow.deliver_next(edit self) fails Crash {
+  @deliver(@replay.next() else @queue.pop_front() else panic("no change is waiting"))
 }
 
 inline fn Shadow.deliver(edit self, change: Change) fails Crash {
@@ -355,8 +364,8 @@ inline fn Shadow.deliver(edit self, change: Change) fails Crash {
 }
 
 fn Shadow.deliver_blast(edit self, tone: Tone) fails Crash {
-  // A blast never overtakes a change to the board.
-  proved require @phase is :healthy or @replay.calls_left == 0 and @queue.size == 0
+  // A blast never overtakes a change to the board, or the picture that shows it.
+  proved require @phase is :healthy or @waiting_changes() == 0 and not @is_holding
 
   // An interrupted blast may have been sounded, so it keeps its cue.
   cue = @unconfirmed_cue else @take_cue()
@@ -422,7 +431,8 @@ fn Shadow.start_driver(edit self) fails Crash {
   claim if (old self).is_small() { @is_small() }
   claim if (old self).is_sound() { @carries_on_from(old self) }
 
-  :ready(last_cue) = @driver.start() else return
+  :ready(last_cue) = @driver.start_behind_picture() else return
+  @is_holding = true
 
   // The horn may have been used before this Shadow was made, or while the driver was down.
   @last_cue = max(@last_cue, last_cue)
@@ -441,23 +451,30 @@ fn Shadow.drain_queue(edit self) fails Crash {
 
   claim @crash_count == old @crash_count and (fails or @gains_on(old self, old @pace))
 
-  for done in 0..@pace {
+  changes = min(@pace, @waiting_changes())
+  for done in 0..changes {
     invariant if (old self).is_sound() { @carries_on_from(old self) }
     invariant if (old self).is_small_but_for(1) {
       @is_small_but_for(if done == 0 { 1 } else { 0 })
     }
 
-    // Each pass delivers one call.
+    invariant @waiting_changes() == old @waiting_changes() - done
+
+    @deliver_next()
+  }
+
+  if @waiting_changes() > 0 { return }
+  if @is_holding {
+    @driver.release_picture()
+    @is_holding = false
+  }
+
+  for done in changes..@pace {
+    invariant if (old self).is_sound() { @carries_on_from(old self) }
     invariant @queue_size() == old @queue_size() - done
 
-    if @replay.next() is some(change) {
-      @deliver(change)
-    } else if @queue.pop_front() is some(change) {
-      @deliver(change)
-    } else {
-      @deliver_blast(@blasts.first() else break)
-      @blasts.pop_front()
-    }
+    @deliver_blast(@blasts.first() else break)
+    @blasts.pop_front()
   }
 
   if @queue_size() == 0 {

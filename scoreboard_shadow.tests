@@ -2,8 +2,8 @@ import ./simulation { Fault, FaultKind, SimulatedDriver }
 
 type Simulated = Shadow<SimulatedDriver>
 
-// The start, and the replay of the layout and the brightness.
-const startup_calls = 3
+// The start, the replay of the layout and the brightness, and the release of the picture.
+const startup_calls = 4
 
 // Those, and the calls that new_match makes.
 const setup_calls = startup_calls + 5
@@ -38,7 +38,7 @@ test "a healthy call is on the board when it returns" {
 }
 
 test "an interrupted goal counts once, wherever the replacement dies" {
-  second = Fault { after_calls: each(0..=6), kind: each(FaultKind.all) }
+  second = Fault { after_calls: each(0..=7), kind: each(FaultKind.all) }
   var (shadow, _, score) = new_match([first_fault(each(FaultKind.all)), second])
   expect shadow.add(score, 1) == 1
   finish_recovery(edit shadow)
@@ -103,7 +103,7 @@ test "recovery ends even if the application never pauses" {
 }
 
 test "an interrupted blast sounds once, wherever the replacement dies" {
-  second = Fault { after_calls: each(0..=9), kind: each(FaultKind.all) }
+  second = Fault { after_calls: each(0..=10), kind: each(FaultKind.all) }
   var (shadow, _, _) = new_match([first_fault(each(FaultKind.all), loading_polls: 1), second])
   shadow.sound_horn(:goal)
   shadow.sound_horn(:goal)
@@ -133,8 +133,9 @@ test "no blast is lost on a board that an earlier shadow has used" {
 }
 
 test "the shadow keeps trying while every replacement dies on the last call of its replay" {
-  // The layout, the brightness, three regions and the content of two.
-  replay_calls = 2 + 3 + 2
+  // The layout, the brightness, three regions and the content of two, and then the release.
+  queued_calls = 2 + 3 + 2
+  replay_calls = queued_calls + 1
   var faults: List<Fault> = [first_fault(:before_command)]
   faults.grow_by(1000, Fault { after_calls: replay_calls, kind: :before_command })
 
@@ -143,7 +144,7 @@ test "the shadow keeps trying while every replacement dies on the last call of i
   var (shadow, _, _) = new_match(faults)
   shadow.set_layout(Layout { rows: 1, columns: 9 })
   _ = shadow.open(Area { row: 0, column: 8, width: 1 })
-  expect shadow.queue_size() == replay_calls - shadow.pace
+  expect shadow.queue_size() == queued_calls - shadow.pace
 
   shadow.sound_horn(:goal)
   while shadow.crash_count <= 1000 {

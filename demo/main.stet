@@ -12,11 +12,11 @@ fn print_board(title: Str, shadow: Shadow<SimulatedDriver>) {
 fn main() {
   faults: List<Fault> = [
     // The first goal garbles the board, and the replacement is slow to load.
-    Fault { after_calls: 12, kind: :wild_writes, loading_polls: 5 },
+    Fault { after_calls: 13, kind: :wild_writes, loading_polls: 5 },
     // That replacement dies during its replay.
     Fault { after_calls: 4, kind: :before_command },
     // The next one sounds the first goal's horn, and dies before it can say so.
-    Fault { after_calls: 11, kind: :before_reply },
+    Fault { after_calls: 12, kind: :before_reply },
   ]
 
   var shadow = Shadow(SimulatedDriver(faults))

@@ -2,6 +2,7 @@
 
 import random
 import scoreboard_shadow { Area, BoardNumber, Layout, Pace, Refusal, Region, Shadow, Tone }
+import ../board { Picture }
 import ../simulation { Fault, FaultKind, SimulatedDriver }
 import ./model { Answer, Call, Model }
 
@@ -42,6 +43,21 @@ fn Application.region(self, pick: model.Pick) -> Region? {
   @regions[try model.picked(pick, @regions.size)]
 }
 
+// What the crowd saw when it last looked, and how many crashes there had been.
+type Crowd { picture: Picture, crash_count: Int }
+
+fn Crowd.new(shadow: Shadow<SimulatedDriver>) -> Crowd {
+  Crowd { picture: shadow.driver.board.picture(), crash_count: shadow.crash_count }
+}
+
+// Unless wild writes have just struck, the picture either stays or becomes the up-to-date one.
+fn Crowd.look(edit self, shadow: Shadow<SimulatedDriver>, faults: [Fault], up_to_date: Picture) {
+  now = Crowd(shadow)
+  is_garbled = faults[@crash_count..now.crash_count].any(fault => fault.kind == :wild_writes)
+  expect is_garbled or now.picture == @picture or now.picture == up_to_date
+  self = now
+}
+
 // Returns how many crashes there were.
 fn expect_faults_hidden(
   calls: [Call],
@@ -51,13 +67,14 @@ fn expect_faults_hidden(
 ) -> Int {
   var faulty = Application { shadow: Shadow(SimulatedDriver(faults), pace, board_number) }
   var faultless = Application { shadow: Shadow(SimulatedDriver(), board_number: board_number) }
-  var plain = Model(), most_regions = 0, was_healthy = false
+  var plain = Model(), most_regions = 0, was_healthy = false, crowd = Crowd(faulty.shadow)
   for call in calls {
     answer = plain.answer(call)
     expect faultless.answer(call) == answer
     expect faulty.answer(call) == answer
     expect faulty.regions.last() == faultless.regions.last()
     expect faulty.shadow.region_count() == plain.region_count()
+    crowd.look(faulty.shadow, faults, faultless.shadow.driver.board.picture())
 
     // The crowd has heard no blast too many, and the queue has at most a replay and the blasts.
     heard = faulty.shadow.driver.board.blasts
@@ -74,7 +91,10 @@ fn expect_faults_hidden(
     was_healthy = is_healthy
   }
 
-  while not faulty.shadow.poll() {}
+  while not faulty.shadow.poll() {
+    crowd.look(faulty.shadow, faults, faultless.shadow.driver.board.picture())
+  }
+
   board = faulty.shadow.driver.board
   expect board == faultless.shadow.driver.board
   expect board.lines() == plain.lines()
@@ -109,8 +129,8 @@ test "every pair of faults in a short match is hidden" {
   set_time_limit(120s)
   (first_kind, second_kind) = (each(FaultKind.all), each(FaultKind.all))
   loading_polls = each(0, 3)
-  for first in 0..short_match.size + 3 {
-    for second in 0..short_match.size + 3 {
+  for first in 0..short_match.size + 4 {
+    for second in 0..short_match.size + 4 {
       faults = [
         Fault { after_calls: first, kind: first_kind, loading_polls },
         Fault { after_calls: second, kind: second_kind },

@@ -7,8 +7,8 @@ import ../simulation { Fault, FaultKind, SimulatedDriver }
 
 type Simulated = Shadow<SimulatedDriver>
 
-// The start, and the replay of the layout and the brightness.
-const startup_calls = 3
+// The start, the replay of the layout and the brightness, and the release of the picture.
+const startup_calls = 4
 
 fn in_row(row: Int) -> Area { Area { row, column: 0, width: 3 } }
 

@@ -23,6 +23,7 @@ pub type Shadow<D: Driver> {
   queue: Deque<Change> = Deque(),
   blasts: Deque<Tone> = Deque(),
   confirmed_cue: Int? = none,
+  is_holding: Bool = false,
 }
 
 pub fn Shadow.new(take driver: D, pace: Pace = 8) -> Shadow<D> {
@@ -190,7 +191,7 @@ fn Shadow.continue_recovery(edit self) {
 }
 
 fn Shadow.start_driver(edit self) fails Crash {
-  :ready(last_cue) = @driver.start() else return
+  :ready(last_cue) = @driver.start_behind_picture() else return
 
   if @confirmed_cue is none { @confirmed_cue = last_cue }
 
@@ -203,12 +204,17 @@ fn Shadow.start_driver(edit self) fails Crash {
   }
 
   @phase = :replaying
+  @is_holding = true
 }
 
 fn Shadow.drain_queue(edit self) fails Crash {
   for _ in 0..@pace {
     if @queue.pop_front() is some(change) {
       @deliver(change)
+      if @is_holding and @queue.is_empty() {
+        @driver.release_picture()
+        @is_holding = false
+      }
     } else {
       @deliver_blast(@blasts.first() else break)
       @blasts.pop_front()
