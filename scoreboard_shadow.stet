@@ -13,7 +13,7 @@
 
 pub module
 
-part soundness
+part soundness, update
 
 import ./display
 import ./driver { Crash, Driver, Horn, Settings }
@@ -419,7 +419,7 @@ fn Shadow.continue_recovery(edit self) {
 
   {
     if @phase is :starting { @start_driver() }
-    if @phase is :replaying { @drain_queue() }
+    if @phase is :replaying { @drain_queue(@pace) }
   } catch Crash {} {
     @lose_driver()
   }
@@ -442,16 +442,16 @@ fn Shadow.start_driver(edit self) fails Crash {
   @phase = :replaying
 }
 
-fn Shadow.drain_queue(edit self) fails Crash {
+fn Shadow.drain_queue(edit self, calls: Pace) fails Crash {
   require @phase is :replaying
   claim if (old self).is_sound() { @keeps_blasts_of(old self) and (fails or @is_sound()) }
   claim if (old self).is_small_but_for(1) {
     @is_small_but_for(if succeeds { 0 } else { 1 })
   }
 
-  claim @crash_count == old @crash_count and (fails or @gains_on(old self, old @pace))
+  claim @crash_count == old @crash_count and (fails or @gains_on(old self, calls))
 
-  changes = min(@pace, @waiting_changes())
+  changes = min(calls, @waiting_changes())
   for done in 0..changes {
     invariant if (old self).is_sound() { @carries_on_from(old self) }
     invariant if (old self).is_small_but_for(1) {
@@ -469,7 +469,7 @@ fn Shadow.drain_queue(edit self) fails Crash {
     @is_holding = false
   }
 
-  for done in changes..@pace {
+  for done in changes..calls {
     invariant if (old self).is_sound() { @carries_on_from(old self) }
     invariant @queue_size() == old @queue_size() - done
 

@@ -1,0 +1,124 @@
+// Changes several things as one.
+//
+// An update's steps are tried on a copy of the record, so a refusal has nothing to undo. If they
+// all pass, the copy becomes the record, and from then on a crash is like any other. Only then is
+// the driver sent their changes, behind a held picture.
+
+part of scoreboard_shadow
+
+// Each step does what the call of that name does. An open also shows the region's first content.
+pub type Step =
+  | set_brightness(Brightness)
+  | set_layout(Layout)
+  | open(Area, Content)
+  | close(Region)
+  | show(Region, Content)
+  | add(Region, Int)
+  | sound_horn(Tone)
+
+// A handle for each open step, and a total for each add step, in order.
+pub data Updated { handles: List<Region> = [], totals: List<Int> = [] }
+
+// The first step of an update that was refused. Its index counts from 0.
+pub data RefusedStep { index: Size, reason: Refusal }
+
+RefusedStep is Shown {
+  fn text(self) -> Text { "the step at index {@index} was refused: {@reason}" }
+}
+
+// Takes all the steps in order, or none of them. The crowd sees them all at once, and then hears
+// their blasts.
+pub fn Shadow.update(edit self, steps: [Step]) -> Updated fails RefusedStep {
+  Plan { record, changes, blasts, answer } = Plan(@record, steps)
+  if @phase is :healthy { @fall_behind() }
+  @record = record
+  for tone in blasts { @blasts.push_back(tone) }
+  if @phase is :starting {
+    @continue_recovery()
+  } else {
+    {
+      @pass_on_unseen(changes)
+
+      // The blasts don't count against the pace, which may be the largest Int.
+      @drain_queue(@pace.saturating_add(blasts.size))
+    } catch Crash {} {
+      @lose_driver()
+    }
+  }
+
+  answer
+}
+
+// Treats a healthy driver as one at the end of its replay, so that an update takes the same path in
+// both phases. Unless it crashes, it's healthy again before the update returns.
+fn Shadow.fall_behind(edit self) {
+  swap(edit @handles, edit @replay_handles)
+  @handles.clear()
+  @sent = proof_only(@record.state())
+  @phase = :replaying
+}
+
+// Delivers a change for each one that it queues, so the queue never needs room for a whole update.
+fn Shadow.pass_on_unseen(edit self, changes: [Change]) fails Crash {
+  for change in changes {
+    if not @is_holding {
+      @driver.hold_picture()
+      @is_holding = true
+    }
+
+    @queue.push_back(change)
+    @deliver_next()
+  }
+}
+
+// What some steps make of a record, what the driver has to be sent, and what the application is
+// told.
+type Plan {
+  record: Record,
+  changes: List<Change> = [],
+  blasts: List<Tone> = [],
+  answer: Updated = Updated {},
+}
+
+fn Plan.new(record: Record, steps: [Step]) -> Plan fails RefusedStep {
+  var plan = Plan { record }
+  for index, step in steps {
+    plan.add_step(step) catch reason { fail RefusedStep { index, reason } }
+  }
+
+  plan
+}
+
+fn Plan.add_step(edit self, step: Step) fails Refusal {
+  match step {
+    :set_brightness(level) => {
+      @record.brightness = level
+      @changes.push(:set_brightness(level))
+    }
+    :set_layout(layout) => {
+      @record.regions.check_layout(@record.layout, layout)
+      @record.layout = layout
+      @changes.push(:set_layout(layout))
+    }
+    :open(area, content) => {
+      region = @record.regions.open(area, @record.layout)
+      @changes.push(:open(region.slot, area))
+      @record.regions.show(region, content)
+      @changes.push(:show(region.slot, content))
+      @answer.handles.push(region)
+    }
+    :close(region) => {
+      @record.regions.close(region)
+      @changes.push(:close(region.slot))
+    }
+    :show(region, content) => {
+      @record.regions.show(region, content)
+      @changes.push(:show(region.slot, content))
+    }
+    :add(region, points) => {
+      @answer.totals.push(@record.regions.add(region, points))
+      @changes.push(:add(region.slot, points))
+    }
+    :sound_horn(tone) => @blasts.push(tone)
+  }
+}
