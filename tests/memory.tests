@@ -1,7 +1,7 @@
 // The claims limit how many items the shadow keeps. These tests limit its bytes, so they also see
 // spare capacity, and any list that a later change adds.
 
-import scoreboard_shadow { Area, Brightness, Content, Layout, Refusal, Shadow, Tone }
+import scoreboard_shadow { Area, Brightness, Content, Layout, Refusal, Shadow, Step, Tone }
 import tasks
 import ../driver { Crash, Driver, Startup }
 
@@ -78,6 +78,29 @@ test "the memory for an outage's blasts is given back once they've been sounded"
       var shadow = Shadow(Forgetful { lifetime: 1_000_000, loading_polls: blast_count + 1 })
       for _ in 0..blast_count { shadow.sound_horn(:goal) }
       expect shadow.queue_size() == blast_count
+      while not shadow.poll() {}
+      shadows.push(shadow)
+    }
+
+    shadows.size
+  })
+
+  expect recovered == shadow_count
+}
+
+test "no memory is kept for an update's steps once it has reached the board" {
+  // One update's steps are within the limit, but those of them all wouldn't be.
+  shadow_count = 30
+  (lifetime, is_replaying) = (each(100, 1_000_000), each(false, true))
+  steps = each(List.filled(200, Step.set_brightness(40)), List.filled(4000, Step.sound_horn(:goal)))
+  recovered = tasks.isolated(limits, f: () => {
+    var shadows = List<Shadow<Forgetful>>()
+    for _ in 0..shadow_count {
+      var shadow = Shadow(Forgetful { lifetime, loading_polls: 1 }, pace: 2)
+      _ = shadow.open(Area { row: 0, column: 0, width: 3 })
+      if not is_replaying { _ = shadow.poll() }
+      expect shadow.phase == if is_replaying { :replaying } else { :healthy }
+      _ = shadow.update(steps)
       while not shadow.poll() {}
       shadows.push(shadow)
     }
