@@ -1,7 +1,9 @@
 // Runs the same calls with faults, without faults and on the plain model, and compares the three.
 
 import random
-import scoreboard_shadow { Area, BoardNumber, Layout, Pace, Refusal, Region, Shadow, Tone }
+import scoreboard_shadow {
+  Area, BoardNumber, Content, Layout, Pace, Refusal, Region, Shadow, Step, Tone,
+}
 import ../board { Picture }
 import ../simulation { Fault, FaultKind, SimulatedDriver }
 import ./model { Answer, Call, Model }
@@ -34,9 +36,35 @@ fn Application.make(edit self, call: Call) -> Answer fails Refusal {
       }
     }
     :poll => _ = @shadow.poll()
+    :update(steps) => if not @regions.is_empty() { return @update(steps) }
   }
 
   :done
+}
+
+fn Application.update(edit self, steps: [model.Step]) -> Answer {
+  updated = @shadow.update(steps.filter_map(step => @step(step))) catch refused {
+    return :refused_step(refused.index, refused.reason)
+  }
+
+  @regions.extend(updated.handles)
+  :totals(updated.totals)
+}
+
+fn Application.step(self, step: model.Step) -> Step? {
+  match step {
+    :set_brightness(level) => :set_brightness(level)
+    :set_layout(layout) => :set_layout(layout)
+    :open(area, number) => :open(area, content_of(number))
+    :close(pick) => :close(try @region(pick))
+    :show(pick, number) => :show(try @region(pick), content_of(number))
+    :add(pick, points) => :add(try @region(pick), points)
+    :sound_horn(tone) => :sound_horn(tone)
+  }
+}
+
+fn content_of(number: Int?) -> Content {
+  if number is some(n) { :number(n) } else { :blank }
 }
 
 fn Application.region(self, pick: model.Pick) -> Region? {
@@ -123,14 +151,25 @@ const short_match: List<Call> = [
   :clear(0),
   :layout,
   :add(1, 2),
+  :update([
+    :sound_horn(:alarm),
+    :close(0),
+    :open(Area { row: 0, column: 1, width: 2 }, 5),
+    :add(1, 1),
+  ]),
+  :update([:close(0), :add(2, 1000)]),
+  :update([:add(0, 1), :set_brightness(60), :sound_horn(:goal)]),
 ]
+
+// Without faults, the startup takes 4, the single calls 16, the updates 7 and 5, and a last poll 1.
+const short_match_driver_calls = 4 + 16 + 7 + 5 + 1
 
 test "every pair of faults in a short match is hidden" {
   set_time_limit(120s)
   (first_kind, second_kind) = (each(FaultKind.all), each(FaultKind.all))
   loading_polls = each(0, 3)
-  for first in 0..short_match.size + 4 {
-    for second in 0..short_match.size + 4 {
+  for first in 0..short_match_driver_calls {
+    for second in 0..short_match_driver_calls {
       faults = [
         Fault { after_calls: first, kind: first_kind, loading_polls },
         Fault { after_calls: second, kind: second_kind },
@@ -149,10 +188,27 @@ test "any calls are answered alike" (calls: List<Call>, gaps: List<(Few, FaultKi
   _ = expect_faults_hidden(calls, faults, 2)
 }
 
+fn random_step(edit rng: random.Rng, rows: Int, columns: Int) -> model.Step {
+  pick = rng.below(4)
+  number: Int? = if rng.chance(0.9) { rng.below(12) } else { none }
+  match rng.below(10) {
+    0 => :set_brightness(rng.between(0, 100))
+    1 => :set_layout(Layout { rows: rng.between(rows - 1, rows), columns })
+    2..=4 => :open(
+      Area { row: rng.below(rows), column: rng.below(columns), width: rng.between(1, 3) },
+      number,
+    )
+    5 => :close(pick)
+    6 => :show(pick, number)
+    7..=8 => :add(pick, rng.between(-3, 7))
+    else => :sound_horn(Tone.all[rng.below(Tone.all.size)])
+  }
+}
+
 // Generated calls are mostly refused, so these are drawn to keep many regions open and busy.
 fn random_call(edit rng: random.Rng, rows: Int, columns: Int) -> Call {
   pick = rng.below(if rng.chance(0.9) { 6 } else { 1000 })
-  match rng.below(20) {
+  match rng.below(24) {
     0 => :set_brightness(rng.between(0, 100))
     1 => :set_layout(Layout { rows: rng.between(1, rows), columns: rng.between(1, columns) })
     2 => :set_layout(Layout { rows, columns })
@@ -169,7 +225,8 @@ fn random_call(edit rng: random.Rng, rows: Int, columns: Int) -> Call {
     16 => :brightness
     17 => :layout
     18 => :content(pick)
-    else => :poll
+    19 => :poll
+    else => :update(List.filled_by(rng.below(6), _ => random_step(edit rng, rows, columns)))
   }
 }
 

@@ -21,8 +21,27 @@ pub type Call =
   | layout
   | content(Pick)
   | poll
+  | update(List<Step>)
 
-pub type Answer = done | blank | number(Int) | text(Text) | layout(Layout) | refused(Refusal)
+// A pick is among the regions that were opened before the update. No number means a blank.
+pub type Step =
+  | set_brightness(Brightness)
+  | set_layout(Layout)
+  | open(Area, Int?)
+  | close(Pick)
+  | show(Pick, Int?)
+  | add(Pick, Int)
+  | sound_horn(Tone)
+
+pub type Answer =
+  | done
+  | blank
+  | number(Int)
+  | text(Text)
+  | layout(Layout)
+  | refused(Refusal)
+  | totals(List<Int>)
+  | refused_step(Int, Refusal)
 
 // Returns the position that a pick stands for, or none if no region has ever been opened.
 pub fn picked(pick: Pick, opened: Size) -> Int? {
@@ -69,9 +88,49 @@ pub fn Model.answer(edit self, call: Call) -> Answer {
     :brightness => return :number(@brightness)
     :layout => return :layout(@layout)
     :poll => {}
+    :update(steps) => if @opened > 0 { return @answer_update(steps) }
   }
 
   :done
+}
+
+// Makes the single calls one by one, and goes back to the start if one is refused.
+fn Model.answer_update(edit self, steps: [Step]) -> Answer {
+  before = copy self
+  var totals = List<Int>()
+  for index, step in steps {
+    match @answer_step(step, before.opened) {
+      :refused(reason) => {
+        self = before
+        return :refused_step(index, reason)
+      }
+      :number(total) => totals.push(total)
+      else => {}
+    }
+  }
+
+  :totals(totals)
+}
+
+fn Model.answer_step(edit self, step: Step, known: Size) -> Answer {
+  (pick, call) = match step {
+    :set_brightness(level) => return @answer(:set_brightness(level))
+    :set_layout(layout) => return @answer(:set_layout(layout))
+    :sound_horn(tone) => return @answer(:sound_horn(tone))
+    :open(area, number) => {
+      opened = @answer(:open(area))
+      return if opened is :done { @answer(showing(0, number)) } else { opened }
+    }
+    :close(named) => (named, Call.close(named))
+    :show(named, number) => (named, showing(named, number))
+    :add(named, points) => (named, Call.add(named, points))
+  }
+
+  @answer_about(picked(pick, known) else panic("a region has been opened"), call)
+}
+
+fn showing(pick: Pick, number: Int?) -> Call {
+  if number is some(n) { :show_number(pick, n) } else { :clear(pick) }
 }
 
 fn Model.answer_about(edit self, id: Int, call: Call) -> Answer {

@@ -2,7 +2,7 @@
 // compares all that a caller can see after each call, even in the middle of a recovery.
 
 import random
-import scoreboard_shadow { Area, Content, Label, Layout, Refusal, Region, Shadow }
+import scoreboard_shadow { Area, Content, Label, Layout, Refusal, Region, Shadow, Step }
 import ../board { Board, Command, Picture }
 import ../driver { Crash, Driver }
 import ../simulation { Fault, SimulatedDriver }
@@ -86,8 +86,37 @@ type Shadows {
   regions: List<(Region, plain_configuration.Region)> = [],
 }
 
+fn Shadows.random_step(self, edit rng: random.Rng, space: Layout) -> (Step, plain_shadow.Step) {
+  (tuned, plain) = @regions[random_pick(edit rng, @regions.size)]
+  (area, layout) = (random_area(edit rng, space), random_layout(edit rng, space))
+  (content, points) = (random_content(edit rng), random_points(edit rng))
+  (level, tone) = (rng.between(0, 100), scoreboard_shadow.Tone.all[rng.below(3)])
+  match rng.below(7) {
+    0 => (:set_brightness(level), :set_brightness(level))
+    1 => (:set_layout(layout), :set_layout(layout))
+    2 => (:open(area, content), :open(area, content))
+    3 => (:close(tuned), :close(plain))
+    4 => (:show(tuned, content), :show(plain, content))
+    5 => (:add(tuned, points), :add(plain, points))
+    else => (:sound_horn(tone), :sound_horn(tone))
+  }
+}
+
+fn Shadows.update(edit self, edit rng: random.Rng, space: Layout) {
+  steps = List.filled_by(rng.below(5), _ => @random_step(edit rng, space))
+  tuned_steps = steps.map(pair => pair.0)
+  (handles, totals) = @plain.update(steps.map(pair => pair.1)) catch refused {
+    expect ending(() => @tuned.update(tuned_steps)) == :failed(refused)
+    return
+  }
+
+  updated = @tuned.update(tuned_steps)
+  expect updated.totals == totals and updated.handles.size == handles.size
+  for at, handle in handles { @regions.push((updated.handles[at], handle)) }
+}
+
 fn Shadows.call(edit self, edit rng: random.Rng, space: Layout) {
-  choice = rng.below(20)
+  choice = rng.below(24)
   if choice < 4 or @regions.is_empty() {
     area = random_area(edit rng, space)
     expected = @plain.open(area) catch refusal {
@@ -126,7 +155,8 @@ fn Shadows.call(edit self, edit rng: random.Rng, space: Layout) {
       @plain.sound_horn(tone)
     }
     18 => expect (@tuned.brightness(), @tuned.layout()) == (@plain.brightness(), @plain.layout())
-    else => expect @tuned.poll() == @plain.poll()
+    19 => expect @tuned.poll() == @plain.poll()
+    else => @update(edit rng, space)
   }
 }
 

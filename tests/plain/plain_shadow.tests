@@ -1,6 +1,6 @@
 // The shadow as it was before it was tuned. It replays the record through its one queue.
 
-import scoreboard_shadow { Pace, Phase }
+import scoreboard_shadow { Pace, Phase, RefusedStep }
 import ./plain_configuration { Configuration, Region }
 import ../../display { Area, Brightness, Content, Label, Layout, Refusal, Tone }
 import ../../driver { Crash, Driver }
@@ -12,6 +12,15 @@ type Change =
   | close(Size)
   | show(Size, Content)
   | add(Size, Int)
+
+pub type Step =
+  | set_brightness(Brightness)
+  | set_layout(Layout)
+  | open(Area, Content)
+  | close(Region)
+  | show(Region, Content)
+  | add(Region, Int)
+  | sound_horn(Tone)
 
 pub type Shadow<D: Driver> {
   pub readonly driver: D,
@@ -77,6 +86,72 @@ pub fn Shadow.sound_horn(edit self, tone: Tone) {
   } else {
     @blasts.push_back(tone)
     @continue_recovery()
+  }
+}
+
+// Queues the whole update, and then delivers that many calls more than usual.
+pub fn Shadow.update(edit self, steps: [Step]) -> (List<Region>, List<Int>) fails RefusedStep {
+  before = (@record, @queue, @blasts)
+  queued = @queue_size()
+  var handles = List<Region>(), totals = List<Int>()
+  for index, step in steps {
+    @queue_step(step, edit handles, edit totals) catch reason {
+      (@record, @queue, @blasts) = before
+      fail RefusedStep { index, reason }
+    }
+  }
+
+  if @phase is :starting {
+    @queue.clear()
+    @continue_recovery()
+    return (handles, totals)
+  }
+
+  {
+    if not @is_holding and not @queue.is_empty() {
+      @driver.hold_picture()
+      @is_holding = true
+    }
+
+    @drain_queue(@pace + @queue_size() - queued)
+  } catch Crash {} {
+    @lose_driver()
+  }
+
+  (handles, totals)
+}
+
+fn Shadow.queue_step(edit self, step: Step, edit handles: List<Region>, edit totals: List<Int>)
+    fails Refusal {
+  match step {
+    :set_brightness(level) => {
+      @record.brightness = level
+      @queue.push_back(:set_brightness(level))
+    }
+    :set_layout(layout) => {
+      @record.set_layout(layout)
+      @queue.push_back(:set_layout(layout))
+    }
+    :open(area, content) => {
+      region = @record.open(area)
+      _ = @record.show(region, content)
+      handles.push(region)
+      @queue.push_back(:open(region.slot, area))
+      @queue.push_back(:show(region.slot, content))
+    }
+    :close(region) => {
+      _ = @record.close(region)
+      @queue.push_back(:close(region.slot))
+    }
+    :show(region, content) => {
+      _ = @record.show(region, content)
+      @queue.push_back(:show(region.slot, content))
+    }
+    :add(region, points) => {
+      totals.push(@record.add(region, points).0)
+      @queue.push_back(:add(region.slot, points))
+    }
+    :sound_horn(tone) => @blasts.push_back(tone)
   }
 }
 
@@ -184,7 +259,7 @@ fn Shadow.lose_driver(edit self) {
 fn Shadow.continue_recovery(edit self) {
   {
     if @phase is :starting { @start_driver() }
-    if @phase is :replaying { @drain_queue() }
+    if @phase is :replaying { @drain_queue(@pace) }
   } catch Crash {} {
     @lose_driver()
   }
@@ -207,8 +282,8 @@ fn Shadow.start_driver(edit self) fails Crash {
   @is_holding = true
 }
 
-fn Shadow.drain_queue(edit self) fails Crash {
-  for _ in 0..@pace {
+fn Shadow.drain_queue(edit self, calls: Int) fails Crash {
+  for _ in 0..calls {
     if @queue.pop_front() is some(change) {
       @deliver(change)
       if @is_holding and @queue.is_empty() {
