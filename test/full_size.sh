@@ -15,3 +15,9 @@ stet build bench/season.stet -o "$folder/season"
 "$folder/season" 20000000 > "$folder/report"
 cat "$folder/report"
 grep -qx '2000 crashes, 2189 blasts, answers 0fa41d6994a2ee59' "$folder/report"
+
+# A million updates, and updates of a million steps. It fails if faults change an answer or a board.
+stet build bench/updates.stet -o "$folder/updates"
+"$folder/updates" > "$folder/report"
+cat "$folder/report"
+grep -q ' 2000 crashes' "$folder/report"
