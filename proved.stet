@@ -4,7 +4,9 @@ import ./board { Board, Command }
 import ./display { Area, Brightness, Content, Label, Layout, Refusal, Tone }
 import ./driver { Driver }
 import ./regions { Region }
-import ./scoreboard_shadow { BoardNumber, Pace, Shadow }
+import ./scoreboard_shadow {
+  BoardNumber, Effect, Pace, RefusedStep, Shadow, Step, Updated, effect_of,
+}
 import ./simulation { Fault, SimulatedDriver }
 
 // A text that's accepted comes back as it went in.
@@ -75,6 +77,7 @@ pub type Call =
   | layout
   | content(Region)
   | poll
+  | update(List<Step>)
 
 pub type Answer =
   | done
@@ -83,13 +86,15 @@ pub type Answer =
   | layout(Layout)
   | content(Content)
   | refused(Refusal)
+  | updated(Updated)
+  | refused_step(RefusedStep)
 
 fn answer<D: Driver>(edit shadow: Shadow<D>, call: Call) -> Answer {
   spec before = (old shadow).record.regions
 
   claim if (old shadow).is_sound() {
     shadow.is_sound()
-      and shadow.all_blasts() == (old shadow).all_blasts() + blasts_of(call)
+      and shadow.all_blasts() == (old shadow).all_blasts() + blasts_of(call, result)
       and shadow.horn().continues((old shadow).horn())
   }
 
@@ -117,6 +122,9 @@ fn answer<D: Driver>(edit shadow: Shadow<D>, call: Call) -> Answer {
     :content(region) => return :content(shadow.content(region))
     // Its result says how a recovery is going, so it's meant to depend on the faults.
     :poll => _ = shadow.poll()
+    :update(steps) => return Answer.updated(shadow.update(steps)) catch refused {
+      :refused_step(refused)
+    }
   } catch refusal {
     return :refused(refusal)
   }
@@ -125,6 +133,7 @@ fn answer<D: Driver>(edit shadow: Shadow<D>, call: Call) -> Answer {
 }
 
 spec fn edits(call: Call, region: Region) -> Bool {
+  if call is :update(steps) { return steps.any(step => step.edits(region)) }
   call is :close(named) | :show(named, _) | :show_text(named, _) | :add(named, _)
     and named == region
 }
@@ -175,7 +184,7 @@ pub fn open_then_mix_up<D: Driver, E: Driver>(
 }
 
 spec fn names(call: Call, region: Region) -> Bool {
-  edits(call, region) or call is :content(named) and named == region
+  call is not :update(_) and edits(call, region) or call is :content(named) and named == region
 }
 
 // A text that no region could show is refused before its handle is looked at.
@@ -183,35 +192,108 @@ spec fn refusal_if_closed(call: Call) -> Refusal {
   if call is :show_text(_, text) and Label(text) fails refusal { refusal } else { :unknown_region }
 }
 
-spec fn blasts_of(call: Call) -> [Tone] {
-  if call is :sound_horn(tone) { [tone] } else { [] }
+// An update does just what its steps do as single calls, and is refused just where they would be.
+pub fn together_and_apart<D: Driver>(
+  edit together: Shadow<D>,
+  edit apart: Shadow<D>,
+  steps: [Step],
+) -> (Answer, Answer) {
+  claim if identical(old together.record, old apart.record) {
+    result.0 == result.1
+      and (result.0 is :refused_step(_) or identical(together.record, apart.record))
+  }
+
+  (
+    Answer.updated(together.update(steps)) catch refused { :refused_step(refused) },
+    Answer.updated(one_by_one(edit apart, steps)) catch refused { :refused_step(refused) },
+  )
 }
 
-// The crowd hears the blasts that were asked for, once each and in order. It may be behind during a
-// recovery, but not once that ends.
+fn one_by_one<D: Driver>(edit shadow: Shadow<D>, steps: [Step]) -> Updated fails RefusedStep {
+  spec start = (old shadow).record
+
+  claim if effect_of(start, steps) fails refused { fails refused }
+  claim if effect_of(start, steps) returns effect {
+    succeeds and effect.is_that_of(shadow.record, result)
+  }
+
+  var answers = Updated {}
+  for index, step in steps {
+    invariant effect_of(start, steps[..index]) returns effect
+      and effect.is_that_of(shadow.record, answers)
+
+    proof scoreboard_shadow.first_refusal_stands(start, steps, index + 1)
+    call_singly(edit shadow, step, edit answers) catch reason { fail RefusedStep { index, reason } }
+  }
+
+  answers
+}
+
+fn call_singly<D: Driver>(edit shadow: Shadow<D>, step: Step, edit answers: Updated) fails Refusal {
+  spec expected = Effect.of((old shadow).record, old answers).after(step)
+
+  claim if expected fails refusal { fails refusal }
+  claim if expected returns effect { succeeds and effect.is_that_of(shadow.record, answers) }
+
+  match step {
+    :set_brightness(level) => shadow.set_brightness(level)
+    :set_layout(layout) => shadow.set_layout(layout)
+    :open(area, content) => {
+      region = shadow.open(area)
+      shadow.show(region, content)
+      answers.handles.push(region)
+    }
+    :close(region) => shadow.close(region)
+    :show(region, content) => shadow.show(region, content)
+    :add(region, points) => answers.totals.push(shadow.add(region, points))
+    :sound_horn(tone) => shadow.sound_horn(tone)
+  }
+}
+
+spec fn blasts_of(call: Call, given: Answer) -> [Tone] {
+  match call {
+    :sound_horn(tone) => [tone]
+    :update(steps) if given is :updated(_) => scoreboard_shadow.tones_of(steps)
+    else => []
+  }
+}
+
+pub data Answered { call: Call, given: Answer }
+
+spec fn blasts_in(log: [Answered]) -> [Tone] {
+  log.flat_map(entry => blasts_of(entry.call, entry.given))
+}
+
+// The crowd hears the blasts that were asked for and not refused, once each and in order. It may be
+// behind during a recovery, but not once that ends.
 pub fn sound_blasts<D: Driver>(
   take driver: D,
   pace: Pace,
   board_number: BoardNumber,
   calls: [Call],
-) -> Shadow<D> {
-  spec asked = (old driver).board_horn().heard + calls.flat_map(call => blasts_of(call))
+) -> (Shadow<D>, List<Answered>) {
+  spec earlier = (old driver).board_horn().heard
 
-  claim if D.is_described { result.horn().heard.is_prefix_of(asked) }
-  claim if D.is_described and result.phase is :healthy { result.horn().heard == asked }
-
-  var shadow = Shadow(driver, pace, board_number)
-  for done, call in calls {
-    invariant if D.is_described {
-      shadow.is_sound()
-        and shadow.all_blasts()
-          == (old driver).board_horn().heard + calls[..done].flat_map(each => blasts_of(each))
-    }
-
-    _ = answer(edit shadow, call)
+  claim result.1.map(entry => entry.call) == calls
+  claim if D.is_described {
+    result.0.horn().heard.is_prefix_of(earlier + blasts_in(result.1))
   }
 
-  shadow
+  claim if D.is_described and result.0.phase is :healthy {
+    result.0.horn().heard == earlier + blasts_in(result.1)
+  }
+
+  var shadow = Shadow(driver, pace, board_number), log = List<Answered>()
+  for done, call in calls {
+    invariant log.map(entry => entry.call) == calls[..done]
+    invariant if D.is_described {
+      shadow.is_sound() and shadow.all_blasts() == earlier + blasts_in(log)
+    }
+
+    log.push(Answered { call, given: answer(edit shadow, call) })
+  }
+
+  (shadow, log)
 }
 
 // Two shadows that have been given the same calls answer the next one alike, however far each has

@@ -16,7 +16,7 @@ test "a run with faults comes to an end, on a board that was left in any state" 
     gaps.map(((after_calls, kind, polls)) => Fault { after_calls, kind, loading_polls: polls })
 
   // Only a board with too few cues left for the blasts stops it.
-  if start.last_cue > Int.max_value() - calls.count(call => call is :sound_horn(_)) {
+  if start.last_cue > Int.max_value() - blast_count(calls) {
     expect_panic(start, faults, calls)
     return
   }
@@ -32,6 +32,17 @@ test "the board's last cue is sounded, and a blast after that causes a panic and
   (faulty, _) = with_and_without_faults(start, faults, 2, 0, [:sound_horn(:goal)])
   expect faulty.board.blasts == [:alarm, :goal]
   expect_panic(faulty.board, faults, [:sound_horn(:period_end)])
+}
+
+fn blast_count(calls: [Call]) -> Int {
+  var shadow = Shadow(SimulatedDriver()), count = calls.count(call => call is :sound_horn(_))
+  for call in calls {
+    if answer(edit shadow, call) is :updated(_) and call is :update(steps) {
+      count += steps.count(step => step is :sound_horn(_))
+    }
+  }
+
+  count
 }
 
 fn expect_panic(start: Board, faults: List<Fault>, calls: [Call]) {

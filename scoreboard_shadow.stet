@@ -13,7 +13,7 @@
 
 pub module
 
-part soundness, update
+part soundness, update, proofs/update
 
 import ./display
 import ./driver { Crash, Driver, Horn, Settings }
@@ -82,10 +82,18 @@ pub type Shadow<D: Driver> {
 }
   // No handle of a crashed or half-restored driver is used to pass a call straight through.
   claim @phase is :healthy or @handles.is_empty()
+  claim @phase is not :healthy or not @is_holding
   // Only the application's own changes touch the record. No crash, replay or query does.
-  claim every method except [set_brightness, set_layout, open, close, show, show_text, add] {
-    identical(@record, old @record)
-  }
+  claim every method except [
+    set_brightness,
+    set_layout,
+    open,
+    close,
+    show,
+    show_text,
+    add,
+    update,
+  ] { identical(@record, old @record) }
   // A Shadow keeps the number that it was made with.
   claim every method { @board_number() == old @board_number() }
   // A refused call changes nothing, and doesn't reach the driver.
@@ -97,13 +105,16 @@ pub type Shadow<D: Driver> {
   claim every pub method {
     if (old self).is_sound() { @is_sound() and @horn().continues(old @horn()) }
   }
-  claim every pub method except [sound_horn] {
+  claim every pub method except [sound_horn, update] {
     if (old self).is_sound() { @all_blasts() == old @all_blasts() }
   }
   // The record has as many slots as the most regions that were ever open, and they limit the rest.
-  claim every pub method {
+  // An update leaves as many as its steps would one by one, which proved.stet shows.
+  claim every pub method except [update] {
     @slot_count() == max(old @slot_count(), @region_count())
-      and if (old self).is_small() { @is_small() }
+  }
+  claim every pub method {
+    if (old self).is_small() { @is_small() }
   }
   // Unless it crashes, a replacement gains on the queue in each call, and is healthy once it's
   // empty.

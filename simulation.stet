@@ -153,7 +153,7 @@ pub SimulatedDriver is Driver {
   }
 }
 
-fn SimulatedDriver.start_with(edit self, reset: fn(edit Board)) -> Startup fails Crash {
+inline fn SimulatedDriver.start_with(edit self, reset: fn(edit Board)) -> Startup fails Crash {
   if @loading_polls_left > 0 {
     @loading_polls_left -= 1
     return :loading
@@ -201,6 +201,8 @@ fn SimulatedDriver.crash_during<T, E>(edit self, work: fn(edit Board) -> T fails
 // Spoils everything that can be set. It doesn't sound the horn, which no recovery could undo.
 // Inlining this makes its caller too large to be copied into each of the driver's calls.
 inline fn SimulatedDriver.scribble(edit self) {
+  claim @board.last_cue == old @board.last_cue and @board.blasts == old @board.blasts
+
   @board.discard_draft()
   @board.execute(:set_brightness(1))
   @board.execute(:set_layout(Layout { rows: 3, columns: 5 }))

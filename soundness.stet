@@ -12,8 +12,11 @@ spec fn Shadow.is_sound_but_for(self, held: [Change]) -> Bool {
     :starting => @replay.calls_left == 0 and @queue.size == 0
     :replaying => mirrors(@driver, @replay_handles, @sent)
       and leads_to(@sent, @pending() + held, @record.state())
-    :healthy =>
-      mirrors(@driver, @handles, @record.state()) and @replay.calls_left == 0 and @queue.size == 0
+      and (@is_holding or not @driver.is_picture_held())
+    :healthy => mirrors(@driver, @handles, @record.state())
+      and @replay.calls_left == 0
+      and @queue.size == 0
+      and not @driver.is_picture_held()
   }
 }
 

@@ -86,3 +86,14 @@ pub proof fn leads_further(start: State, changes: [Change], goal: State, next: C
 
   if changes.first() is some(first) { leads_further(start.after(first), changes[1..], goal, next) }
 }
+
+pub proof fn leads_on(start: State, changes: [Change], middle: State, more: [Change], goal: State) {
+  decreases changes.size
+  claim if leads_to(start, changes, middle) and leads_to(middle, more, goal) {
+    leads_to(start, changes + more, goal)
+  }
+
+  if changes.first() is some(first) {
+    leads_on(start.after(first), changes[1..], middle, more, goal)
+  }
+}

@@ -29,8 +29,18 @@ RefusedStep is Shown {
 // Takes all the steps in order, or none of them. The crowd sees them all at once, and then hears
 // their blasts.
 pub fn Shadow.update(edit self, steps: [Step]) -> Updated fails RefusedStep {
+  spec expected = effect_of(old @record, steps)
+
+  claim if expected fails refused { fails refused }
+  claim if expected returns effect { succeeds and effect.is_that_of(@record, result) }
+  claim @record.keeps_others(old @record, steps)
+  claim if (old self).is_sound() and succeeds {
+    @all_blasts() == old @all_blasts() + tones_of(steps)
+  }
+
   Plan { record, changes, blasts, answer } = Plan(@record, steps)
   if @phase is :healthy { @fall_behind() }
+  proof state.leads_on(@sent, @pending(), @record.state(), changes, record.state())
   @record = record
   for tone in blasts { @blasts.push_back(tone) }
   if @phase is :starting {
@@ -60,7 +70,22 @@ fn Shadow.fall_behind(edit self) {
 
 // Delivers a change for each one that it queues, so the queue never needs room for a whole update.
 fn Shadow.pass_on_unseen(edit self, changes: [Change]) fails Crash {
-  for change in changes {
+  require @phase is :replaying
+  claim if (old self).is_sound_but_for(changes) {
+    @keeps_blasts_of(old self) and (fails or @is_sound())
+  }
+
+  claim if (old self).is_small() and all_stay_below(changes, @slot_count()) { @is_small() }
+  claim if succeeds { @queue_size() == old @queue_size() }
+
+  for done, change in changes {
+    invariant if (old self).is_sound_but_for(changes) {
+      @is_sound_but_for(changes[done..]) and @keeps_blasts_of(old self)
+    }
+
+    invariant if (old self).is_small() and all_stay_below(changes, @slot_count()) { @is_small() }
+    invariant @queue_size() == old @queue_size()
+
     if not @is_holding {
       @driver.hold_picture()
       @is_holding = true
@@ -81,15 +106,50 @@ type Plan {
 }
 
 fn Plan.new(record: Record, steps: [Step]) -> Plan fails RefusedStep {
+  claim if effect_of(record, steps) fails refused { fails refused }
+  claim if effect_of(record, steps) returns effect {
+    succeeds and effect.is_that_of(result.record, result.answer)
+  }
+
+  claim if succeeds {
+    result.starts_from(record) and result.blasts == tones_of(steps)
+  }
+
+  claim if succeeds { result.record.keeps_others(record, steps) }
+
   var plan = Plan { record }
   for index, step in steps {
+    invariant effect_of(record, steps[..index]) returns effect
+      and effect.is_that_of(plan.record, plan.answer)
+    invariant plan.starts_from(record) and plan.blasts == tones_of(steps[..index])
+    invariant plan.record.keeps_others(record, steps[..index])
+
+    proof first_refusal_stands(record, steps, index + 1)
+    spec before = plan
     plan.add_step(step) catch reason { fail RefusedStep { index, reason } }
+    proof state.leads_on(
+      record.state(),
+      before.changes,
+      before.record.state(),
+      plan.changes[before.changes.size..],
+      plan.record.state(),
+    )
   }
 
   plan
 }
 
 fn Plan.add_step(edit self, step: Step) fails Refusal {
+  spec expected = Effect.of(old @record, old @answer).after(step)
+
+  claim if expected fails refusal { fails refusal }
+  claim if expected returns effect { succeeds and effect.is_that_of(@record, @answer) }
+  claim if succeeds {
+    @blasts == old @blasts + step.tones() and @record.keeps_others(old @record, [step])
+  }
+
+  claim if succeeds { @extends(old self) }
+
   match step {
     :set_brightness(level) => {
       @record.brightness = level

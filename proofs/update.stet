@@ -1,0 +1,99 @@
+// What an update should do, and what its plan keeps true from step to step. Only proofs use this.
+
+part of scoreboard_shadow
+
+// The record after some steps, and their answers.
+internal data Effect { brightness: Brightness, layout: Layout, regions: Regions, answer: Updated }
+
+internal spec fn Effect.of(record: Record, answer: Updated) -> Effect {
+  Effect { brightness: record.brightness, layout: record.layout, regions: record.regions, answer }
+}
+
+internal spec fn Effect.is_that_of(self, record: Record, answer: Updated) -> Bool {
+  identical(self, Effect.of(record, answer))
+}
+
+// This isn't a spec function, since a recursive one couldn't assume that these edits return.
+internal fn Effect.after(self, step: Step) -> Effect fails Refusal {
+  var next = copy self
+  match step {
+    :set_brightness(level) => next.brightness = level
+    :set_layout(layout) => {
+      next.regions.check_layout(@layout, layout)
+      next.layout = layout
+    }
+    :open(area, content) => {
+      handle = next.regions.open(area, @layout)
+      next.regions.show(handle, content)
+      next.answer.handles.push(handle)
+    }
+    :close(region) => next.regions.close(region)
+    :show(region, content) => next.regions.show(region, content)
+    :add(region, points) => next.answer.totals.push(next.regions.add(region, points))
+    :sound_horn(_) => {}
+  }
+
+  next
+}
+
+internal spec fn effect_of(record: Record, steps: [Step]) -> Effect fails RefusedStep {
+  require steps.size <= Size.max_items()
+  decreases steps.size
+
+  last = steps.last() else return Effect.of(record, Updated {})
+  index = steps.size - 1
+  before = effect_of(record, steps[..index])
+  before.after(last) catch reason { fail RefusedStep { index, reason } }
+}
+
+// Once a step has been refused, those after it make no difference.
+internal proof fn first_refusal_stands(record: Record, steps: [Step], count: Int) {
+  require 0 <= count <= steps.size <= Size.max_items()
+  decreases steps.size
+  claim if effect_of(record, steps[..count]) fails refused {
+    effect_of(record, steps) fails refused
+  }
+
+  if count < steps.size { first_refusal_stands(record, steps[..steps.size - 1], count) }
+}
+
+spec fn Step.tones(self) -> [Tone] {
+  if self is :sound_horn(tone) { [tone] } else { [] }
+}
+
+internal spec fn tones_of(steps: [Step]) -> [Tone] { steps.flat_map(step => step.tones()) }
+
+internal spec fn Step.edits(self, region: Region) -> Bool {
+  self is :close(named) | :show(named, _) | :add(named, _) and named == region
+}
+
+// Whether each region that no step edits is as it was, and each closed handle still finds nothing.
+spec fn Record.keeps_others(self, before: Record, steps: [Step]) -> Bool {
+  (every region: Region {
+    if before.regions.lookup(region) is some(open) and not steps.any(step => step.edits(region)) {
+      @regions.lookup(region) == open
+    }
+  })
+    and every region: Region {
+      if before.regions.has_expired(region) { @regions.has_expired(region) }
+    }
+}
+
+spec fn all_stay_below(changes: [Change], limit: Int) -> Bool {
+  every change in changes { change.stays_below(limit) }
+}
+
+// Whether a driver that has an earlier record would accept some changes, and then have this one.
+spec fn Record.is_reached(self, before: Record, changes: [Change]) -> Bool {
+  leads_to(before.state(), changes, @state())
+    and @regions.board_number == before.regions.board_number
+    and @regions.slots.size >= before.regions.slots.size
+    and all_stay_below(changes, @regions.slots.size)
+}
+
+spec fn Plan.starts_from(self, record: Record) -> Bool { @record.is_reached(record, @changes) }
+
+spec fn Plan.extends(self, before: Plan) -> Bool {
+  before.changes.is_prefix_of(@changes)
+    and @record.is_reached(before.record, @changes[before.changes.size..])
+}
