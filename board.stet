@@ -76,6 +76,8 @@ pub inline fn Board.execute(edit self, command: Command) {
     @blasts == old @blasts and @last_cue == old @last_cue
   }
 
+  claim if (old self).is_picture_held() and command is not :reset { @holds_picture_of(old self) }
+
   match command {
     // A reset leaves the cue alone, or a blast that was repeated after one would sound again.
     // It ends a hold, or a driver that knows nothing of holds could never show anything.
@@ -109,6 +111,8 @@ pub inline fn Board.execute(edit self, command: Command) {
 //
 // The commands for holds aren't cases of Command, so that an importer's match on one still builds.
 pub fn Board.hold_picture(edit self) {
+  claim @holds_picture_of(old self)
+
   if @held is none {
     @held = HeldPanels { background: @background, regions: @regions }
   }
@@ -116,6 +120,8 @@ pub fn Board.hold_picture(edit self) {
 
 // Holds the picture, and resets the draft behind it.
 pub fn Board.reset_draft(edit self) {
+  claim @holds_picture_of(old self)
+
   @hold_picture()
   @draft_brightness = display.default_brightness
   @draft_layout = display.default_layout
@@ -155,11 +161,25 @@ pub fn Board.picture(self) -> Picture {
 
 // Returns what the crowd sees, with a line for each row of the layout.
 pub fn Board.lines(self) -> List<Text> {
-  panels = @held_panels() else @panels()
+  panels = @seen_panels()
   List.filled_by(@layout.rows, row => panels[row * row_size..][..@layout.columns].utf8_lossy())
 }
 
 pub spec fn Board.is_picture_held(self) -> Bool { @held is not none }
+
+// Whether this board is holding the picture that an earlier one had up.
+internal spec fn Board.holds_picture_of(self, before: Board) -> Bool {
+  seen = before.held else HeldPanels { background: before.background, regions: before.regions }
+  @brightness == before.brightness
+    and @layout == before.layout
+    and @held is some(held)
+    and identical(held, seen)
+}
+
+internal proof fn a_held_picture_looks_the_same(board: Board, before: Board) {
+  require board.holds_picture_of(before)
+  claim board.seen_panels() == before.seen_panels()
+}
 
 internal spec fn Board.shows_only_regions(self) -> Bool {
   @background == blank_panels and @regions.is_inside(@draft_layout)
@@ -173,6 +193,8 @@ fn Board.panels(self) -> Panels {
   draw_regions(edit panels, @regions)
   panels
 }
+
+fn Board.seen_panels(self) -> Panels { @held_panels() else @panels() }
 
 fn Board.held_panels(self) -> Panels? {
   held = try @held

@@ -25,8 +25,8 @@ pub fn once_and_twice(take start: Board, command: Command) -> (Board, Board) {
   (once, twice)
 }
 
-// So does sending one of the commands for a driver's regions twice.
-pub fn region_once_and_twice(take start: Board, command: RegionCommand) -> (Board, Board) {
+// So does sending one of the commands for a driver's regions, or for a hold, twice.
+pub fn region_once_and_twice(take start: Board, command: DriverCommand) -> (Board, Board) {
   claim identical(result.0, result.1)
 
   var once = take start
@@ -36,13 +36,24 @@ pub fn region_once_and_twice(take start: Board, command: RegionCommand) -> (Boar
   (once, twice)
 }
 
-pub type RegionCommand = open(Area) | close(Region) | show(Region, Content)
+pub type DriverCommand =
+  | open(Area)
+  | close(Region)
+  | show(Region, Content)
+  | hold_picture
+  | reset_draft
+  | release_picture
+  | discard_draft
 
-fn send(edit board: Board, command: RegionCommand) {
+fn send(edit board: Board, command: DriverCommand) {
   match command {
     :open(area) => _ = board.open(area)
     :close(region) => board.close(region)
     :show(region, content) => board.show(region, content)
+    :hold_picture => board.hold_picture()
+    :reset_draft => board.reset_draft()
+    :release_picture => board.release_picture()
+    :discard_draft => board.discard_draft()
   } catch _ {}  // A repeat may be refused.
 }
 

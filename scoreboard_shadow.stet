@@ -82,6 +82,8 @@ pub type Shadow<D: Driver> {
 }
   // No handle of a crashed or half-restored driver is used to pass a call straight through.
   claim @phase is :healthy or @handles.is_empty()
+  // The picture is held all through a replay's calls, and never once the driver is healthy.
+  claim @replay.calls_left == 0 or @is_holding
   claim @phase is not :healthy or not @is_holding
   // Only the application's own changes touch the record. No crash, replay or query does.
   claim every method except [
@@ -374,6 +376,14 @@ inline fn Shadow.deliver(edit self, change: Change) fails Crash {
   @sent = proof_only(@sent.after(change))
 }
 
+fn Shadow.release_picture(edit self) fails Crash {
+  // The crowd never sees a board that's still catching up.
+  proved require @waiting_changes() == 0
+
+  @driver.release_picture()
+  @is_holding = false
+}
+
 fn Shadow.deliver_blast(edit self, tone: Tone) fails Crash {
   // A blast never overtakes a change to the board, or the picture that shows it.
   proved require @phase is :healthy or @waiting_changes() == 0 and not @is_holding
@@ -475,10 +485,7 @@ fn Shadow.drain_queue(edit self, calls: Pace) fails Crash {
   }
 
   if @waiting_changes() > 0 { return }
-  if @is_holding {
-    @driver.release_picture()
-    @is_holding = false
-  }
+  if @is_holding { @release_picture() }
 
   for done in changes..calls {
     invariant if (old self).is_sound() { @carries_on_from(old self) }

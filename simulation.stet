@@ -54,6 +54,10 @@ pub type SimulatedDriver {
   claim every method except [scribble] {
     if @next_fault != old @next_fault or old @is_running and not @is_running { fails Crash }
   }
+  // Only a release, a plain start or wild writes change a picture that's held.
+  claim every method except [release_picture, start, start_with, call, crash_during, scribble] {
+    if (old @board).is_picture_held() { @keeps_picture_of(old self) }
+  }
 
 // Returns a driver that hasn't been started. It suffers each fault in turn, and then no more.
 pub fn SimulatedDriver.new(
@@ -85,10 +89,17 @@ pub SimulatedDriver is Driver {
   fn start(edit self) -> Startup fails Crash { @start_with((edit board) => board.execute(:reset)) }
 
   fn start_behind_picture(edit self) -> Startup fails Crash {
+    claim @keeps_picture_of(old self)
+    claim if succeeds and result is :ready(_) { @board.is_picture_held() }
+
     @start_with((edit board) => board.reset_draft())
   }
 
-  fn hold_picture(edit self) fails Crash { @call((edit board) => board.hold_picture()) }
+  fn hold_picture(edit self) fails Crash {
+    claim @keeps_picture_of(old self) and (fails or @board.is_picture_held())
+
+    @call((edit board) => board.hold_picture())
+  }
 
   fn release_picture(edit self) fails Crash { @call((edit board) => board.release_picture()) }
 
@@ -210,6 +221,13 @@ inline fn SimulatedDriver.scribble(edit self) {
     area = Area { row, column: row, width: display.max_width }
     @board.execute(:write(area, ['#'; display.max_width]))
   }
+}
+
+// Whether a call left the board alone, held its picture, or was struck by wild writes.
+spec fn SimulatedDriver.keeps_picture_of(self, before: SimulatedDriver) -> Bool {
+  identical(@board, before.board)
+    or @board.holds_picture_of(before.board)
+    or @next_fault > before.next_fault and @faults[before.next_fault].kind is :wild_writes
 }
 
 internal spec fn SimulatedDriver.handle_at(self, slot: Size) -> DriverHandle {

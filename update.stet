@@ -68,7 +68,6 @@ fn Shadow.fall_behind(edit self) {
   @phase = :replaying
 }
 
-// Delivers a change for each one that it queues, so the queue never needs room for a whole update.
 fn Shadow.pass_on_unseen(edit self, changes: [Change]) fails Crash {
   require @phase is :replaying
   claim if (old self).is_sound_but_for(changes) {
@@ -91,9 +90,17 @@ fn Shadow.pass_on_unseen(edit self, changes: [Change]) fails Crash {
       @is_holding = true
     }
 
-    @queue.push_back(change)
-    @deliver_next()
+    @push_through_queue(change)
   }
+}
+
+// Queues a change and delivers the oldest, so the queue never needs room for a whole update.
+inline fn Shadow.push_through_queue(edit self, change: Change) fails Crash {
+  // The crowd never sees part of an update.
+  proved require @is_holding
+
+  @queue.push_back(change)
+  @deliver_next()
 }
 
 // What some steps make of a record, what the driver has to be sent, and what the application is
