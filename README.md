@@ -3,8 +3,8 @@
 A shadow driver for a stadium scoreboard. It sits between the application and the board's driver,
 and records the brightness, the panel layout and the open regions. When the driver crashes, the
 application carries on unaware: the shadow answers from its record, starts a replacement, replays
-the live state and drains the new work. The package includes a simulated board, and a driver for it
-that crashes on demand.
+the live state and drains the new work, while the crowd still sees the last picture. The package
+includes a simulated board, and a driver for it that crashes on demand.
 
 ## Using it
 
@@ -44,11 +44,41 @@ right or a text at its left.
 | `show_text(region, text)` | Shows a text | it isn't printable ASCII, or is too wide |
 | `add(region, points)` | Adds to the number shown, and returns the total | there's no number, or the total is too wide |
 | `sound_horn(tone)` | Sounds `:goal`, `:period_end` or `:alarm` | |
+| `update(steps)` | Takes any number of steps as one | any step would be |
 | `brightness()`, `layout()`, `content(region)` | Ask the driver, or the record if it's down | |
 | `poll()` | Continues a recovery, and returns true once the board is up to date | |
 
-A closed region's handle is always refused. A refused call fails with a `Refusal`, and no call
-fails because of a crash. To watch a recovery, read `phase`, `crash_count` and `queue_size()`.
+A closed region's handle is always refused. A refused call fails with a `Refusal`, or an update with
+a `RefusedStep`, and no call fails because of a crash. To watch a recovery, read `phase`,
+`crash_count` and `queue_size()`.
+
+**To change several fields as one, make an update.** The crowd sees all of it at once, and only then
+hears its blasts.
+
+```stet
+player = shadow.update([
+  :open(Area { row: 1, column: 0, width: 2 }, :number(7)),
+  :open(Area { row: 1, column: 3, width: 8 }, :text(Label("SMITH"))),
+])
+(shirt, name) = (player.handles[0], player.handles[1])
+_ = shadow.update([:show(shirt, :number(12)), :show(name, :text(Label("JONES")))])
+
+_ = shadow.update([:close(name), :add(shirt, 93)]) catch refused {
+  Console.print("{refused.index}: {refused.reason}")  // 1: that's too wide for the region
+}
+Console.print("{shadow.content(name)}")  // JONES
+```
+
+A `Step` is `:set_brightness`, `:set_layout`, `:open`, `:close`, `:show`, `:add` or `:sound_horn`. It
+takes what that call does, and an open also takes its region's first content. Steps run in order
+under the single calls' rules, and each sees what the earlier ones did. The result has the opens'
+`handles` and the adds' `totals`, each in order. If a step would be refused, nothing changes, and the
+`RefusedStep` has the first such step's `index`, counting from 0, and the `reason`.
+
+**The crowd sees only whole pictures.** `board.picture()` returns the brightness, the layout and the
+lines that it sees, which are also `board.brightness`, `board.layout` and `board.lines()`. After a
+crash, the last picture stays up until a replacement has caught up with the application's changes.
+If wild writes garbled it, the garbage stays until then.
 
 **With several boards, give each Shadow its own number,** from 0 to 255. A Shadow treats a handle
 from a board with another number just as it treats a closed one.
@@ -65,15 +95,18 @@ one may take the other's handle for one of its own regions.
 
 **Call `poll()` when you're idle.** There's no thread. During a recovery, each call that isn't
 refused gives the replacement up to 8 queued calls (set that with `Shadow(driver, pace: n)`), so a
-silent application has to poll. Polling also notices a driver that has died between calls.
+silent application has to poll. An update's own steps come on top of those, so it always shortens a
+replay's queue. Polling also notices a driver that has died between calls.
 
 **The shadow never gives up on its driver.** If every replacement dies before its replay ends, the
 board stays behind and no blast sounds, though the application's calls still succeed. The blasts pile
 up in memory, and a loop that waits for `poll()`, like the one above, never ends. After the driver's
-`start`, a replay takes 2 calls, plus 1 for each open region and 1 more for each that isn't blank.
-That's 8,194 for a full board. The driver then has to live through any changes made meanwhile before
-a blast sounds. To notice this, watch for `crash_count` rising again and again while `poll()` stays
-false. Don't go by `queue_size()`, which counts only blasts until a replacement has started.
+start, a replay takes 3 calls, plus 1 for each open region and 1 more for each that isn't blank.
+That's 8,195 for a full board. The last call releases the picture, and neither the pace nor
+`queue_size()` counts it. The driver has to live through any changes made meanwhile before that call,
+and before a blast sounds. To notice a recovery that never ends, watch for `crash_count` rising again
+and again while `poll()` stays false. Don't go by `queue_size()`, which counts only blasts until a
+replacement has started.
 
 **Your own driver** implements the `Driver` trait in driver.stet, and fails with `Crash` when it has
 stopped. Its `start` has to reset the board, and it has to accept all that the table above allows.
@@ -81,15 +114,32 @@ The shadow panics if it refuses such a call. Its board has to keep the horn's la
 crash, or an interrupted blast may sound twice. Nothing else may use up a cue while the driver is
 running, or a blast will be lost.
 
+To show only whole pictures, a driver has to add all three of these, and each has to be safe to
+repeat. Its board has to keep a held picture up through a crash.
+
+| The driver's call | What it does | On the simulated board |
+|-|-|-|
+| `hold_picture()` | Keeps the picture that's up. Later calls change a draft behind it | `hold_picture()` |
+| `start_behind_picture()` | Is called in place of `start`. It holds the picture, and resets just the draft | `reset_draft()` |
+| `release_picture()` | Shows the whole draft at once, and ends the hold | `release_picture()` |
+
+**A driver without them works unchanged,** and its replay is one call shorter. Updates give the same
+answers and the same final board, but the crowd may see their steps one by one, and may see the board
+go blank and fill in during a replay.
+
 ## How it recovers
 
 1. Each change goes into the record before it goes to the driver. A setting overwrites the last one,
    and a closed region's slot is reused, so the record's size follows the most regions ever open at
    once.
 2. After a crash, changes go only to the record, and horn blasts wait in a queue.
-3. The replacement resets the board, so it doesn't matter how far the interrupted call got. It's
-   sent a copy of the record as calls, and new changes queue behind those. The blasts come last.
+3. The replacement holds the picture and resets the draft, so it doesn't matter how far the
+   interrupted call got. It's sent a copy of the record as calls, and new changes queue behind those.
+   Then the picture is released. The blasts come last.
 4. If the replacement dies too, the shadow goes back to step 2.
+
+An update is tried on a copy of the record, which then replaces it. A healthy driver is sent a hold,
+a call for each change (two for an open), a release, and then the blasts.
 
 A reset can't undo a blast, so each has a cue number, which the board sounds only once. Every blast
 is sounded, however late, with one exception. If a crash interrupts a blast, and someone else uses
@@ -109,6 +159,11 @@ times of eight, for one call:
 | 32 | 8 ns | 9 ns | 10 ns, with 10,000 crashes |
 | 4,096, a full board | 8 ns | 10 ns | 19 ns, with 2,000 crashes |
 
+bench/updates.stet makes a million two-step updates with 200 regions open. That takes 0.4 to 0.7 s,
+on a machine where the calls above take nearly twice as long. The shadow and the simulated board each
+copy their regions for an update, so on a full board one takes about 11 µs. An update of a million
+steps takes 0.05 s.
+
 The simulated board draws its regions only when they're looked at. So calls are cheap, but with 200
 regions, `board.lines()` takes about 2 µs, and comparing two boards about 3 µs.
 
@@ -121,17 +176,21 @@ dies between calls, and anyone else who sounds the horn.
 **With the simulated driver,** for any calls, faults, pace and board number, and any board to start
 from:
 
-- The application gets the same answers, handles and refusals as in a run without faults. That
-  leaves out `poll`'s result, `phase`, `crash_count` and `queue_size()`, which report on recovery.
+- The application gets the same answers, handles and refusals as in a run without faults, from
+  updates too. That leaves out `poll`'s result, `phase`, `crash_count` and `queue_size()`, which
+  report on recovery.
 - Once recovery ends, the two runs' boards have the same brightness, layout, panels and blasts.
 - Each fault that strikes a call of the driver's is reported as a `Crash`.
+- Holding the picture, or starting behind it, leaves it as it was. It then stays through every call
+  and crash, until a release, a plain `start` or wild writes. It's never held while `phase` is
+  `:healthy`. That these parts add up to only whole pictures, in order, is only tested.
 
 **With any driver that's described** (see below), which the simulated one is:
 
 - A query gets the record's answer. Whenever `phase` is `:healthy`, the driver's board has the
   record's brightness, layout and regions, and no other region.
 - The crowd hears the blasts that were asked for, once each and in order, and has heard them all
-  whenever `phase` is `:healthy`.
+  whenever `phase` is `:healthy`. It hears none of a refused update's.
 
 **With any driver at all:**
 
@@ -139,6 +198,10 @@ from:
   `Refusal` gives the reason. A refused call changes nothing, in the shadow or its driver. Any other
   call has just its own effect on the record, so `add` counts its points once. No crash, replay or
   query alters the record.
+- An update gives the handles, the totals and the record that its steps would as single calls. If one
+  of those would be refused, it names the first and its reason, and changes nothing.
+- A replay's calls and an update's changes are sent only while the shadow has the picture held. It
+  releases the picture only when no change is queued, and sends no blast during a hold.
 - Shadows with different board numbers never give equal handles. Each refuses the other's just as it
   would a closed one, in every call and phase, however many regions either has opened and closed.
 - Open regions never overlap, and are always inside the layout. Closing one frees its panels.
@@ -149,21 +212,23 @@ from:
 - During a replay, each call that isn't refused shortens the queue, unless the driver crashes.
 - If at most n regions were ever open at once, the record has room for just n, and its copy for a
   replay and the lists of handles are no longer. Between calls, at most 2n + 2 changes are waiting.
-  Blasts that are still owed have no limit. These are counts of items, and not of bytes.
+  Blasts that are still owed have no limit. These are counts of items, and not of bytes, and n
+  counts the regions that are open partway through an update.
 
 **Of the board and what it shows:**
 
 - Sending the board any command twice in a row is the same as sending it once. That includes those
-  by which the simulated driver opens, fills and closes a region. A blast that's sent again isn't
-  heard again, whatever was sent in between, and a new cue is always heard.
+  by which the simulated driver opens, fills and closes a region, and those for holds. A blast that's
+  sent again isn't heard again, whatever was sent in between, and a new cue is always heard.
 - A `Label` accepts just printable ASCII of up to 16 characters, and gives back the same text. A
   number fits a region just when it prints in that many characters.
 - A region's panels show its number at the right or its text at the left, with spaces in the rest,
   and it changes no other panel. Turning the panels into `lines()` is only tested.
 
-To have the second group cover your own driver, set `is_described` and write the trait's three spec
-functions, as simulation.stet does. `stet prove` then holds it to the claims in driver.stet. Nothing
-can prove that it describes real hardware truly.
+To have the second group cover your own driver, set `is_described` and write the trait's spec
+functions, as simulation.stet does. One that can't hold a picture leaves out `is_picture_held`.
+`stet prove` then holds it to the claims in driver.stet. Nothing can prove that it describes real
+hardware truly.
 
 proved.stet has the laws about whole runs, and soundness.stet says what a Shadow keeps true between
 calls.
@@ -171,6 +236,8 @@ calls.
 ## What's only tested
 
 - That a recovery begins and ends once the faults stop, and that no crash makes the shadow panic.
+- That, garbage aside, the crowd sees only the pictures of a run without faults, in their order, and
+  hears an update's blasts only once it can see all of it. One test looks after every driver call.
 - That a replay takes as many calls as this page says, and that the shadow keeps starting drivers
   that die before it ends.
 - That the simulated driver's faults strike when they should, and spoil what they should.
@@ -178,7 +245,7 @@ calls.
   an interrupted one whose cue they used.
 - That `==` on boards notices every difference, which the proof about two runs relies on.
 - That memory in bytes doesn't grow with the calls or the crashes, and that a long outage's blasts
-  are freed once they've been sounded.
+  and an update's steps are freed once they've reached the board.
 - That the package acts like its untuned version, in tests/plain/, even in the middle of a recovery.
 
 The tests also compare a run with faults, a run without and a plain model. They try pairs of faults
