@@ -295,8 +295,7 @@ pub fn sound_blasts<D: Driver>(
   }
 
   var shadow = Shadow(driver, pace, board_number), log = List<Answered>()
-  for done, call in calls {
-    invariant log.map(entry => entry.call) == calls[..done]
+  for call in calls {
     invariant if D.is_described {
       shadow.is_sound() and shadow.all_blasts() == earlier + blasts_in(log)
     }

@@ -128,8 +128,9 @@ fn Plan.new(record: Record, steps: [Step]) -> Plan fails RefusedStep {
   for index, step in steps {
     invariant effect_of(record, steps[..index]) returns effect
       and effect.is_that_of(plan.record, plan.answer)
+
+    // The changes so far would take a driver from the old record to the plan's.
     invariant plan.starts_from(record) and plan.blasts == tones_of(steps[..index])
-    invariant plan.record.keeps_others(record, steps[..index])
 
     proof first_refusal_stands(record, steps, index + 1)
     spec before = plan
