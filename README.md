@@ -69,11 +69,11 @@ _ = shadow.update([:close(name), :add(shirt, 93)]) catch refused {
 Console.print("{shadow.content(name)}")  // JONES
 ```
 
-A `Step` is `:set_brightness`, `:set_layout`, `:open`, `:close`, `:show`, `:add` or `:sound_horn`. It
-takes what that call does, and an open also takes its region's first content. Steps run in order
+A `Step` is `:set_brightness`, `:set_layout`, `:open`, `:close`, `:show`, `:add` or `:sound_horn`.
+It takes what that call does, and an open also takes its region's first content. Steps run in order
 under the single calls' rules, and each sees what the earlier ones did. The result has the opens'
-`handles` and the adds' `totals`, each in order. If a step would be refused, nothing changes, and the
-`RefusedStep` has the first such step's `index`, counting from 0, and the `reason`.
+`handles` and the adds' `totals`, each in order. If a step would be refused, nothing changes, and
+the `RefusedStep` has the first such step's `index`, counting from 0, and the `reason`.
 
 **The crowd sees only whole pictures.** `board.picture()` returns the brightness, the layout and the
 lines that it sees, which are also `board.brightness`, `board.layout` and `board.lines()`. After a
@@ -99,14 +99,14 @@ silent application has to poll. An update's own steps come on top of those, so i
 replay's queue. Polling also notices a driver that has died between calls.
 
 **The shadow never gives up on its driver.** If every replacement dies before its replay ends, the
-board stays behind and no blast sounds, though the application's calls still succeed. The blasts pile
-up in memory, and a loop that waits for `poll()`, like the one above, never ends. After the driver's
-start, a replay takes 3 calls, plus 1 for each open region and 1 more for each that isn't blank.
-That's 8,195 for a full board. The last call releases the picture, and neither the pace nor
-`queue_size()` counts it. The driver has to live through any changes made meanwhile before that call,
-and before a blast sounds. To notice a recovery that never ends, watch for `crash_count` rising again
-and again while `poll()` stays false. Don't go by `queue_size()`, which counts only blasts until a
-replacement has started.
+board stays behind and no blast sounds, though the application's calls still succeed. The blasts
+pile up in memory, and a loop that waits for `poll()`, like the one above, never ends. After the
+driver's start, a replay takes 3 calls, plus 1 for each open region and 1 more for each that isn't
+blank. That's 8,195 for a full board. The last call releases the picture, and neither the pace nor
+`queue_size()` counts it. The driver has to live through any changes made meanwhile before that
+call, and before a blast sounds. To notice a recovery that never ends, watch for `crash_count`
+rising again and again while `poll()` stays false. Don't go by `queue_size()`, which counts only
+blasts until a replacement has started.
 
 **Your own driver** implements the `Driver` trait in driver.stet, and fails with `Crash` when it has
 stopped. Its `start` has to reset the board, and it has to accept all that the table above allows.
@@ -124,8 +124,8 @@ repeat. Its board has to keep a held picture up through a crash.
 | `release_picture()` | Shows the whole draft at once, and ends the hold | `release_picture()` |
 
 **A driver without them works unchanged,** and its replay is one call shorter. Updates give the same
-answers and the same final board, but the crowd may see their steps one by one, and may see the board
-go blank and fill in during a replay.
+answers and the same final board, but the crowd may see their steps one by one, and may see the
+board go blank and fill in during a replay.
 
 ## How it recovers
 
@@ -134,8 +134,8 @@ go blank and fill in during a replay.
    once.
 2. After a crash, changes go only to the record, and horn blasts wait in a queue.
 3. The replacement holds the picture and resets the draft, so it doesn't matter how far the
-   interrupted call got. It's sent a copy of the record as calls, and new changes queue behind those.
-   Then the picture is released. The blasts come last.
+   interrupted call got. It's sent a copy of the record as calls, and new changes queue behind
+   those. Then the picture is released. The blasts come last.
 4. If the replacement dies too, the shadow goes back to step 2.
 
 An update is tried on a copy of the record, which then replaces it. A healthy driver is sent a hold,
@@ -160,9 +160,9 @@ times of eight, for one call:
 | 4,096, a full board | 8 ns | 10 ns | 19 ns, with 2,000 crashes |
 
 bench/updates.stet makes a million two-step updates with 200 regions open. That takes 0.4 to 0.7 s,
-on a machine where the calls above take nearly twice as long. The shadow and the simulated board each
-copy their regions for an update, so on a full board one takes about 11 µs. An update of a million
-steps takes 0.05 s.
+on a machine where the calls above take nearly twice as long. The shadow and the simulated board
+each copy their regions for an update, so on a full board one takes about 11 µs. An update of a
+million steps takes 0.05 s.
 
 The simulated board draws its regions only when they're looked at. So calls are cheap, but with 200
 regions, `board.lines()` takes about 2 µs, and comparing two boards about 3 µs.
@@ -198,8 +198,8 @@ from:
   `Refusal` gives the reason. A refused call changes nothing, in the shadow or its driver. Any other
   call has just its own effect on the record, so `add` counts its points once. No crash, replay or
   query alters the record.
-- An update gives the handles, the totals and the record that its steps would as single calls. If one
-  of those would be refused, it names the first and its reason, and changes nothing.
+- An update gives the handles, the totals and the record that its steps would as single calls. If
+  one of those would be refused, it names the first and its reason, and changes nothing.
 - A replay's calls and an update's changes are sent only while the shadow has the picture held. It
   releases the picture only when no change is queued, and sends no blast during a hold.
 - Shadows with different board numbers never give equal handles. Each refuses the other's just as it
@@ -218,8 +218,8 @@ from:
 **Of the board and what it shows:**
 
 - Sending the board any command twice in a row is the same as sending it once. That includes those
-  by which the simulated driver opens, fills and closes a region, and those for holds. A blast that's
-  sent again isn't heard again, whatever was sent in between, and a new cue is always heard.
+  by which the simulated driver opens, fills and closes a region, and those for holds. A blast
+  that's sent again isn't heard again, whatever was sent in between, and a new cue is always heard.
 - A `Label` accepts just printable ASCII of up to 16 characters, and gives back the same text. A
   number fits a region just when it prints in that many characters.
 - A region's panels show its number at the right or its text at the left, with spaces in the rest,
