@@ -1,7 +1,9 @@
 # Notes
 
 ## Open questions
-None.
+- Should a clear drop the blasts that are still owed from the last match? Its ticket wants "nothing
+  left over", but doesn't name rule 3, which says that no blast is lost. So they're kept, and after
+  an outage the last match's horn may sound over the next match's picture.
 
 ## Rules that must always hold
 1. The application can't tell that the driver crashed. Whatever its board number, it gets the same
@@ -10,8 +12,8 @@ None.
 3. No goal is lost or counted twice, and no horn blast is lost, repeated or out of order, however
    many replacements die. There's one exception. If a crash interrupts a blast, and someone else uses
    its cue before it's sent again, that one blast may be lost. It's never repeated.
-4. A handle works until the application closes it, and never reaches another region. With several
-   Shadows, that takes a different board number for each.
+4. A handle works until the application closes it or clears the board, and never reaches another
+   region. With several Shadows, that takes a different board number for each.
 5. Sending the board a command twice is the same as sending it once.
 6. The shadow's memory follows the open regions and the blasts that are still owed, and not the
    number of calls or crashes. Once an update has reached the board, none is kept for its steps.
@@ -26,6 +28,9 @@ None.
 11. An update's blasts sound in order, and only once the crowd can see all of it.
 12. During a replay, each call that isn't refused shortens the queue, even an update of many steps.
 13. A driver that can't hold a picture still builds, and gives the same answers and final board.
+14. After a clear, no region is open, the layout is 8 by 32 and the brightness is 100, whatever came
+    before. A clear is never refused, in any phase.
+15. An application that never clears pays nothing for it, in its answers, its boards or its speed.
 
 ## Other rules
 - Numbers may be negative, and the minus sign takes a panel.
@@ -38,6 +43,8 @@ None.
   changes. The new one doesn't wait for the blasts that are owed.
 - A score or an update that was superseded during an outage may never be shown. Its blasts still
   sound, once the later picture is up.
+- A clear doesn't start the handles again. Later opens give ones that this Shadow has never given,
+  and not those that a new Shadow would, so that rule 4 holds.
 - An open step that's wrong in both its area and its content is refused for its area.
 - The shadow never gives up on its driver, even if every replacement dies before its replay ends.
 - Every blast is sounded, however late.
