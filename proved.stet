@@ -89,6 +89,7 @@ pub type Call =
   | content(Region)
   | poll
   | update(List<Step>)
+  | clear
 
 pub type Answer =
   | done
@@ -136,6 +137,7 @@ fn answer<D: Driver>(edit shadow: Shadow<D>, call: Call) -> Answer {
     :update(steps) => return Answer.updated(shadow.update(steps)) catch refused {
       :refused_step(refused)
     }
+    :clear => shadow.clear()
   } catch refusal {
     return :refused(refusal)
   }
@@ -145,6 +147,7 @@ fn answer<D: Driver>(edit shadow: Shadow<D>, call: Call) -> Answer {
 
 spec fn edits(call: Call, region: Region) -> Bool {
   if call is :update(steps) { return steps.any(step => step.edits(region)) }
+  if call is :clear { return true }
   call is :close(named) | :show(named, _) | :show_text(named, _) | :add(named, _)
     and named == region
 }
@@ -195,7 +198,8 @@ pub fn open_then_mix_up<D: Driver, E: Driver>(
 }
 
 spec fn names(call: Call, region: Region) -> Bool {
-  call is not :update(_) and edits(call, region) or call is :content(named) and named == region
+  call is not :update(_) | :clear and edits(call, region)
+    or call is :content(named) and named == region
 }
 
 // A text that no region could show is refused before its handle is looked at.
@@ -258,6 +262,7 @@ fn call_singly<D: Driver>(edit shadow: Shadow<D>, step: Step, edit answers: Upda
     :show(region, content) => shadow.show(region, content)
     :add(region, points) => answers.totals.push(shadow.add(region, points))
     :sound_horn(tone) => shadow.sound_horn(tone)
+    :clear => shadow.clear()
   }
 }
 

@@ -95,6 +95,7 @@ pub type Shadow<D: Driver> {
     show_text,
     add,
     update,
+    clear,
   ] { identical(@record, old @record) }
   // A Shadow keeps the number that it was made with.
   claim every method { @board_number() == old @board_number() }
@@ -268,6 +269,12 @@ pub fn Shadow.sound_horn(edit self, tone: Tone) {
     @blasts.push_back(tone)
     @continue_recovery()
   }
+}
+
+// Closes every region and puts back the first layout and brightness, all as one picture. Earlier
+// handles are refused from then on. Blasts that are owed still sound.
+pub fn Shadow.clear(edit self) {
+  _ = @update([:clear]) catch _ { panic("a clear is never refused") }
 }
 
 pub fn Shadow.brightness(edit self) -> Brightness {

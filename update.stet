@@ -15,6 +15,7 @@ pub type Step =
   | show(Region, Content)
   | add(Region, Int)
   | sound_horn(Tone)
+  | clear
 
 // A handle for each open step, and a total for each add step, in order.
 pub data Updated { handles: List<Region> = [], totals: List<Int> = [] }
@@ -188,5 +189,20 @@ fn Plan.add_step(edit self, step: Step) fails Refusal {
       @changes.push(:add(region.slot, points))
     }
     :sound_horn(tone) => @blasts.push(tone)
+    :clear => @add_clear()
   }
+}
+
+// A driver has no call for a clear. The closes come first, since a region may be outside the
+// default layout.
+fn Plan.add_clear(edit self) {
+  for slot, region in @record.regions.slots {
+    if region.is_open() { @changes.push(:close(slot)) }
+  }
+
+  @record.regions.clear()
+  @record.layout = display.default_layout
+  @changes.push(:set_layout(display.default_layout))
+  @record.brightness = display.default_brightness
+  @changes.push(:set_brightness(display.default_brightness))
 }

@@ -31,6 +31,10 @@ internal fn Effect.after(self, step: Step) -> Effect fails Refusal {
     :show(region, content) => next.regions.show(region, content)
     :add(region, points) => next.answer.totals.push(next.regions.add(region, points))
     :sound_horn(_) => {}
+    :clear => {
+      next.regions.clear()
+      (next.layout, next.brightness) = (Layout { rows: 8, columns: 32 }, 100)
+    }
   }
 
   next
@@ -64,7 +68,7 @@ spec fn Step.tones(self) -> [Tone] {
 internal spec fn tones_of(steps: [Step]) -> [Tone] { steps.flat_map(step => step.tones()) }
 
 internal spec fn Step.edits(self, region: Region) -> Bool {
-  self is :close(named) | :show(named, _) | :add(named, _) and named == region
+  self is :clear or self is :close(named) | :show(named, _) | :add(named, _) and named == region
 }
 
 // Whether each region that no step edits is as it was, and each closed handle still finds nothing.

@@ -12,13 +12,13 @@ const setup_calls = 4 + 2 * 4
 
 data Fields { home: Region, away: Region, shirt: Region, name: Region }
 
-fn at(row: Int, column: Int, width: Int) -> Area { Area { row, column, width } }
+pub fn at(row: Int, column: Int, width: Int) -> Area { Area { row, column, width } }
 
-fn text(words: Str) -> Content { :text(Label(words)) }
+pub fn text(words: Str) -> Content { :text(Label(words)) }
 
 fn line(board: Board, row: Int) -> Text { board.lines()[row].trim_end() }
 
-fn open_with<D: Driver>(edit shadow: Shadow<D>, area: Area, content: Content) -> Region {
+pub fn open_with<D: Driver>(edit shadow: Shadow<D>, area: Area, content: Content) -> Region {
   region = shadow.open(area)
   shadow.show(region, content)
   region
@@ -33,7 +33,7 @@ fn set_up<D: Driver>(edit shadow: Shadow<D>) -> Fields {
   }
 }
 
-fn finish_recovery<D: Driver>(edit shadow: Shadow<D>) {
+pub fn finish_recovery<D: Driver>(edit shadow: Shadow<D>) {
   expect shadow.phase == :healthy or shadow.crash_count > 0
   while shadow.phase != :healthy { _ = shadow.poll() }
 }
