@@ -21,7 +21,7 @@ fn Application.make(edit self, call: Call) -> Answer fails Refusal {
     :set_layout(layout) => @shadow.set_layout(layout)
     :open(area) => @regions.push(@shadow.open(area))
     :close(pick) => if @region(pick) is some(region) { @shadow.close(region) }
-    :clear(pick) => if @region(pick) is some(region) { @shadow.show(region, :blank) }
+    :show_blank(pick) => if @region(pick) is some(region) { @shadow.show(region, :blank) }
     :show_number(pick, n) => if @region(pick) is some(region) { @shadow.show(region, :number(n)) }
     :show_text(pick, text) => if @region(pick) is some(region) { @shadow.show_text(region, text) }
     :add(pick, n) => if @region(pick) is some(region) { return :number(@shadow.add(region, n)) }
@@ -37,6 +37,7 @@ fn Application.make(edit self, call: Call) -> Answer fails Refusal {
     }
     :poll => _ = @shadow.poll()
     :update(steps) => if not @regions.is_empty() { return @update(steps) }
+    :clear => @shadow.clear()
   }
 
   :done
@@ -60,6 +61,7 @@ fn Application.step(self, step: model.Step) -> Step? {
     :show(pick, number) => :show(try @region(pick), content_of(number))
     :add(pick, points) => :add(try @region(pick), points)
     :sound_horn(tone) => :sound_horn(tone)
+    :clear => :clear
   }
 }
 
@@ -148,7 +150,7 @@ const short_match: List<Call> = [
   :open(Area { row: 0, column: 0, width: 2 }),
   :brightness,
   :sound_horn(:period_end),
-  :clear(0),
+  :show_blank(0),
   :layout,
   :add(1, 2),
   :update([
@@ -164,20 +166,49 @@ const short_match: List<Call> = [
 // Without faults, the startup takes 4, the single calls 16, the updates 7 and 5, and a last poll 1.
 const short_match_driver_calls = 4 + 16 + 7 + 5 + 1
 
-test "every pair of faults in a short match is hidden" {
-  set_time_limit(120s)
+fn expect_fault_pairs_hidden(calls: [Call], driver_calls: Size) {
   (first_kind, second_kind) = (each(FaultKind.all), each(FaultKind.all))
   loading_polls = each(0, 3)
-  for first in 0..short_match_driver_calls {
-    for second in 0..short_match_driver_calls {
+  for first in 0..driver_calls {
+    for second in 0..driver_calls {
       faults = [
         Fault { after_calls: first, kind: first_kind, loading_polls },
         Fault { after_calls: second, kind: second_kind },
       ]
 
-      expect expect_faults_hidden(short_match, faults.list(), 2) >= 1
+      expect expect_faults_hidden(calls, faults.list(), 2) >= 1
     }
   }
+}
+
+test "every pair of faults in a short match is hidden" {
+  set_time_limit(120s)
+  expect_fault_pairs_hidden(short_match, short_match_driver_calls)
+}
+
+// The first clear finds a vacant slot, and a region outside the default layout.
+const three_matches: List<Call> = [
+  :set_layout(Layout { rows: 1, columns: 40 }),
+  :open(Area { row: 0, column: 0, width: 3 }),
+  :open(Area { row: 0, column: 37, width: 3 }),
+  :show_number(0, 9),
+  :close(1),
+  :sound_horn(:period_end),
+  :clear,
+  :open(Area { row: 7, column: 0, width: 3 }),
+  :show_number(0, 1),
+  :set_brightness(40),
+  :update([:add(0, 1), :clear, :open(Area { row: 7, column: 1, width: 3 }, 0)]),
+  :add(1, 1),
+  :update([:clear, :add(0, 1)]),
+  :add(0, 1),
+]
+
+test "every pair of faults around a clear is hidden" {
+  set_time_limit(120s)
+
+  // The startup takes 4, the single calls 10, the clear 5, the update 8, and a last poll 1.
+  expect_fault_pairs_hidden(three_matches, 4 + 10 + 5 + 8 + 1)
 }
 
 type Few = Int where 0 <= it <= 12
@@ -217,7 +248,7 @@ fn random_call(edit rng: random.Rng, rows: Int, columns: Int) -> Call {
       :open(Area { row: rng.below(rows), column: rng.below(columns), width })
     }
     6..=7 => :close(pick)
-    8 => :clear(pick)
+    8 => :show_blank(pick)
     9..=10 => :show_number(pick, rng.between(-20, 120))
     11 => :show_text(pick, "HOME SIDE"[..rng.below(5)])
     12..=14 => :add(pick, rng.between(-3, 7))
@@ -236,5 +267,24 @@ test "a long, busy match is answered alike" (seed: Int, board_number: BoardNumbe
   (rows, columns) = if rng.chance(0.5) { (2, 12) } else { (64, 64) }
   calls = List.filled_by(600, _ => random_call(edit rng, rows, columns))
   faults = simulation.random_faults(seed, 40, max_gap: rng.between(5, 150))
+  expect expect_faults_hidden(calls, faults, rng.between(2, 10), board_number) >= 1
+}
+
+// Returns a clear, either alone or anywhere in an update.
+fn random_clear(edit rng: random.Rng) -> Call {
+  if rng.chance(0.3) { return :clear }
+  var steps = List.filled_by(rng.below(4), _ => random_step(edit rng, 9, 34))
+  steps.insert(rng.between(0, steps.size), :clear)
+  :update(steps)
+}
+
+test "a day of many matches is answered alike" (seed: Int, board_number: BoardNumber) {
+  set_time_limit(120s)
+  var rng = random.new(seed)
+  calls = List.filled_by(400, _ => {
+    if rng.chance(0.05) { random_clear(edit rng) } else { random_call(edit rng, 9, 34) }
+  })
+
+  faults = simulation.random_faults(seed, 40, max_gap: rng.between(5, 80))
   expect expect_faults_hidden(calls, faults, rng.between(2, 10), board_number) >= 1
 }

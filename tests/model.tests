@@ -12,7 +12,7 @@ pub type Call =
   | set_layout(Layout)
   | open(Area)
   | close(Pick)
-  | clear(Pick)
+  | show_blank(Pick)
   | show_number(Pick, Int)
   | show_text(Pick, Text)
   | add(Pick, Int)
@@ -22,6 +22,7 @@ pub type Call =
   | content(Pick)
   | poll
   | update(List<Step>)
+  | clear
 
 // A pick is among the regions that were opened before the update. No number means a blank.
 pub type Step =
@@ -32,6 +33,7 @@ pub type Step =
   | show(Pick, Int?)
   | add(Pick, Int)
   | sound_horn(Tone)
+  | clear
 
 pub type Answer =
   | done
@@ -79,7 +81,7 @@ pub fn Model.answer(edit self, call: Call) -> Answer {
       @opened += 1
     }
     :close(pick)
-      | :clear(pick)
+      | :show_blank(pick)
       | :show_number(pick, _)
       | :show_text(pick, _)
       | :add(pick, _)
@@ -89,6 +91,7 @@ pub fn Model.answer(edit self, call: Call) -> Answer {
     :layout => return :layout(@layout)
     :poll => {}
     :update(steps) => if @opened > 0 { return @answer_update(steps) }
+    :clear => self = Model { opened: @opened, blasts: @blasts }
   }
 
   :done
@@ -117,6 +120,7 @@ fn Model.answer_step(edit self, step: Step, known: Size) -> Answer {
     :set_brightness(level) => return @answer(:set_brightness(level))
     :set_layout(layout) => return @answer(:set_layout(layout))
     :sound_horn(tone) => return @answer(:sound_horn(tone))
+    :clear => return @answer(:clear)
     :open(area, number) => {
       opened = @answer(:open(area))
       return if opened is :done { @answer(showing(0, number)) } else { opened }
@@ -130,7 +134,7 @@ fn Model.answer_step(edit self, step: Step, known: Size) -> Answer {
 }
 
 fn showing(pick: Pick, number: Int?) -> Call {
-  if number is some(n) { :show_number(pick, n) } else { :clear(pick) }
+  if number is some(n) { :show_number(pick, n) } else { :show_blank(pick) }
 }
 
 fn Model.answer_about(edit self, id: Int, call: Call) -> Answer {
@@ -145,7 +149,7 @@ fn Model.answer_about(edit self, id: Int, call: Call) -> Answer {
       @regions.swap_remove(id)
       return :done
     }
-    :clear(_) => :blank
+    :show_blank(_) => :blank
     :show_number(_, number) => :number(number)
     :show_text(_, text) => :text(text)
     :add(_, points) => {

@@ -84,9 +84,12 @@ type Shadows {
   tuned: Shadow<SimulatedDriver>,
   plain: plain_shadow.Shadow<plain_simulation.SimulatedDriver>,
   regions: List<(Region, plain_configuration.Region)> = [],
+  // Clears keep the board nearly empty, so only some runs have them.
+  has_clears: Bool,
 }
 
 fn Shadows.random_step(self, edit rng: random.Rng, space: Layout) -> (Step, plain_shadow.Step) {
+  if @has_clears and rng.chance(0.1) { return (:clear, :clear) }
   (tuned, plain) = @regions[random_pick(edit rng, @regions.size)]
   (area, layout) = (random_area(edit rng, space), random_layout(edit rng, space))
   (content, points) = (random_content(edit rng), random_points(edit rng))
@@ -116,6 +119,12 @@ fn Shadows.update(edit self, edit rng: random.Rng, space: Layout) {
 }
 
 fn Shadows.call(edit self, edit rng: random.Rng, space: Layout) {
+  if @has_clears and rng.chance(0.02) {
+    @tuned.clear()
+    @plain.clear()
+    return
+  }
+
   choice = rng.below(24)
   if choice < 4 or @regions.is_empty() {
     area = random_area(edit rng, space)
@@ -172,6 +181,7 @@ test "a shadow goes through each recovery just as the plain one does" (seed: Int
   var both = Shadows {
     tuned: Shadow(SimulatedDriver(faults), pace),
     plain: plain_shadow.Shadow(plain_simulation.SimulatedDriver(faults), pace),
+    has_clears: each(false, true),
   }
 
   for _ in 0..500 {

@@ -21,6 +21,7 @@ pub type Step =
   | show(Region, Content)
   | add(Region, Int)
   | sound_horn(Tone)
+  | clear
 
 pub type Shadow<D: Driver> {
   pub readonly driver: D,
@@ -89,6 +90,8 @@ pub fn Shadow.sound_horn(edit self, tone: Tone) {
   }
 }
 
+pub fn Shadow.clear(edit self) { _ = @update([:clear]) }
+
 // Queues the whole update, and then delivers that many calls more than usual.
 pub fn Shadow.update(edit self, steps: [Step]) -> (List<Region>, List<Int>) fails RefusedStep {
   before = (@record, @queue, @blasts)
@@ -152,6 +155,15 @@ fn Shadow.queue_step(edit self, step: Step, edit handles: List<Region>, edit tot
       @queue.push_back(:add(region.slot, points))
     }
     :sound_horn(tone) => @blasts.push_back(tone)
+    :clear => {
+      for slot, occupant in @record.slots {
+        if occupant is not none { @queue.push_back(:close(slot)) }
+      }
+
+      @record.reset()
+      @queue.push_back(:set_layout(@record.layout))
+      @queue.push_back(:set_brightness(@record.brightness))
+    }
   }
 }
 
