@@ -111,3 +111,34 @@ test "every picture is a whole one in its turn, and no blast comes before its pi
     expect faultless.pictures[2 + blast / 2 * 2..].has(picture)
   }
 }
+
+// Each page replaces the one before, and the day ends with a clear by itself.
+fn play_matches(faults: List<Fault>, pace: Pace) -> Watched {
+  var shadow = Shadow(Watched { inner: SimulatedDriver(faults) }, pace)
+  for number in 1..=12 {
+    _ = shadow.update([
+      :clear,
+      :set_layout(Layout { rows: 2, columns: 8 }),
+      :set_brightness(40),
+      :open(Area { row: 0, column: 0, width: 3 }, :number(number)),
+      :open(Area { row: 1, column: 0, width: 3 }, :number(0)),
+    ])
+  }
+
+  shadow.clear()
+  while not shadow.poll() {}
+  shadow.driver
+}
+
+test "the crowd sees no half-cleared board, and no blank one between two pages" (seed: Int) {
+  set_time_limit(120s)
+  faultless = play_matches([], 8).pictures
+  expect faultless.size == 1 + 12 + 1 and faultless.last() == faultless.first()
+
+  // The first picture is left out, so that a blank one can only come last.
+  faults = simulation.random_faults(seed, 8, max_gap: 50)
+  seen = play_matches(faults, 2 + seed.floor_mod(7)).pictures
+  later = if seen[0] == faultless[0] { seen[1..] } else { seen[..] }
+  expect later == faultless[1..].filter(picture => later.has(picture))
+  expect seen.last() == faultless.last()
+}

@@ -69,6 +69,21 @@ test "memory doesn't grow with the calls or the crashes" {
   expect open_regions == 7
 }
 
+test "nor does it grow with the clears" {
+  (lifetime, loading_polls) = each((5, 0), (40, 3), (40, 1_000_000), (1_000_000, 0))
+  open_regions = tasks.isolated(limits, f: () => {
+    var shadow = Shadow(Forgetful { lifetime, loading_polls }, pace: 2)
+    for _ in 0..10_000 {
+      shadow.clear()
+      for row in 0..8 { _ = shadow.open(Area { row, column: 0, width: 3 }) }
+    }
+
+    shadow.region_count()
+  })
+
+  expect open_regions == 8
+}
+
 test "the memory for an outage's blasts is given back once they've been sounded" {
   // One shadow's blasts are within the limit, but those of them all wouldn't be.
   (shadow_count, blast_count) = (30, 4000)

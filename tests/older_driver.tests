@@ -1,9 +1,10 @@
-// Makes updates through a driver that was written before pictures could be held.
+// Makes updates and clears through a driver that was written before pictures could be held.
 
 import scoreboard_shadow { Area, Brightness, Content, Layout, Refusal, Shadow, Tone }
 import ../board { Board }
 import ../driver { Crash, Driver, Startup }
 import ../simulation { DriverHandle, Fault, FaultKind, SimulatedDriver }
+import ./clearing
 import ./updates
 
 // It passes on just the calls that a driver has to have.
@@ -46,6 +47,17 @@ test "updates give the same answers and final boards, even if the driver crashes
   updates.correct_a_goal(edit shadows[0], older => older.inner.board)
   updates.turn_the_page(edit shadows[1], older => older.inner.board)
   updates.shrink_the_layout(edit shadows[2], older => older.inner.board)
+  expect shadows.all(shadow => shadow.crash_count == crashes)
+}
+
+test "so do clears" {
+  // Their setup takes as many calls, and then a clear takes three closes and two settings.
+  crashes = each(0, 1)
+  fault = Fault { after_calls: setup_calls + each(0..5), kind: each(FaultKind.all) }
+  fresh = Shadow(Older { inner: SimulatedDriver(List.filled(crashes, fault)) })
+  var shadows = List.filled(2, fresh)
+  clearing.clear_twice(edit shadows[0], older => older.inner.board)
+  clearing.change_the_match(edit shadows[1], older => older.inner.board)
   expect shadows.all(shadow => shadow.crash_count == crashes)
 }
 
