@@ -21,3 +21,7 @@ stet build bench/updates.stet -o "$folder/updates"
 "$folder/updates" > "$folder/report"
 cat "$folder/report"
 grep -q ' 2000 crashes' "$folder/report"
+
+# Clears of a full board, and an update with half a million. It fails if anything is left up.
+stet build bench/clears.stet -o "$folder/clears"
+"$folder/clears"
