@@ -170,6 +170,18 @@ pub fn close_then_edit<D: Driver>(edit shadow: Shadow<D>, closed: Region, calls:
   for call in calls { _ = answer(edit shadow, call) }
 }
 
+// Nor does one whose region was open at a clear, however many regions the next matches open.
+pub fn clear_then_edit<D: Driver>(edit shadow: Shadow<D>, calls: [Call]) {
+  claim every region: Region {
+    if (old shadow).record.regions.lookup(region) is not none {
+      shadow.record.regions.has_expired(region)
+    }
+  }
+
+  shadow.clear()
+  for call in calls { _ = answer(edit shadow, call) }
+}
+
 // Boards with different numbers never give equal handles, whatever each has been through.
 pub fn open_on_both<D: Driver, E: Driver>(
   edit north: Shadow<D>,

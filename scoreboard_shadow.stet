@@ -111,10 +111,14 @@ pub type Shadow<D: Driver> {
   claim every pub method except [sound_horn, update] {
     if (old self).is_sound() { @all_blasts() == old @all_blasts() }
   }
-  // The record has as many slots as the most regions that were ever open, and they limit the rest.
-  // An update leaves as many as its steps would one by one, which proved.stet shows.
-  claim every pub method except [update] {
+  // The record has as many slots as the most regions that were open since the last clear. An update
+  // leaves as many as its steps would one by one, which proved.stet shows.
+  claim every pub method except [update, clear] {
     @slot_count() == max(old @slot_count(), @region_count())
+  }
+  // So the most regions that were ever open limit the slots, and they limit the rest.
+  claim every pub method except [update] {
+    @most_slots() == max(old @most_slots(), @region_count())
   }
   claim every pub method {
     if (old self).is_small() { @is_small() }
@@ -274,7 +278,18 @@ pub fn Shadow.sound_horn(edit self, tone: Tone) {
 // Closes every region and puts back the first layout and brightness, all as one picture. Earlier
 // handles are refused from then on. Blasts that are owed still sound.
 pub fn Shadow.clear(edit self) {
-  _ = @update([:clear]) catch _ { panic("a clear is never refused") }
+  claim identical(@record, Record { regions: (old @record).regions.after_clear() })
+
+  // Whatever came before, nothing of the last match is in the next one's way.
+  claim @record.brightness == 100 and @record.layout == Layout { rows: 8, columns: 32 }
+  claim @region_count() == 0 and @slot_count() == 0
+  claim every region: Region { @record.regions.lookup(region) is none }
+  claim @pace == old @pace
+
+  _ = @update([:clear]) catch _ {
+    prove false  // So this can't be reached.
+    panic("a clear is never refused")
+  }
 }
 
 pub fn Shadow.brightness(edit self) -> Brightness {
@@ -338,7 +353,7 @@ fn Shadow.defer(edit self, change: Change) {
   // A healthy driver has a handle for every open region, so nothing is deferred while it runs.
   require @phase is not :healthy
   claim if (old self).is_sound_but_for([change]) { @carries_on_from(old self) }
-  claim if (old self).is_small() and change.stays_below(@slot_count()) { @is_small() }
+  claim if (old self).is_small() and change.stays_below(@most_slots()) { @is_small() }
   claim @gains_on(old self, old @pace - 1)
 
   // A replay that hasn't begun will find this change in the record, unless it's superseded first.

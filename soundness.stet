@@ -125,13 +125,16 @@ internal spec fn Shadow.board_number(self) -> Int { @record.regions.board_number
 
 internal spec fn Shadow.slot_count(self) -> Int { @record.regions.slots.size }
 
-// Whether all that the shadow keeps, apart from its blasts, is limited by the record's slots. A new
-// Shadow is small with any driver, and every call keeps it so.
+// A clear drops the record's slots, but a replay may still have calls for them.
+internal spec fn Shadow.most_slots(self) -> Int { @record.regions.most_slots() }
+
+// Whether all that the shadow keeps, apart from its blasts, is limited by the most slots that the
+// record has had. A new Shadow is small with any driver, and every call keeps it so.
 internal spec fn Shadow.is_small(self) -> Bool { @is_small_but_for(0) }
 
 // The same, partway through a call, when the queue may have some extra changes.
 spec fn Shadow.is_small_but_for(self, extra: Int) -> Bool {
-  limit = @slot_count()
+  limit = @most_slots()
   waiting = @replay.calls_left + @queue.size
   @handles.size <= limit
     and @replay_handles.size <= limit

@@ -70,21 +70,28 @@ pub spec fn placed(slots: [OpenRegion?], slot: Size, region: OpenRegion?) -> Lis
   if slot < slots.size { slots.with_item_at(slot, region) } else { slots + [region] }
 }
 
+// Whether this is another state, but for more vacant slots at its end, such as a clear drops.
+pub spec fn State.pads(self, other: State) -> Bool {
+  @brightness == other.brightness
+    and @layout == other.layout
+    and @slots.size >= other.slots.size
+    and every slot in 0..@slots.size { @slots[slot] == other.at(slot) }
+}
+
 // Whether each change is allowed in its turn, and together they reach the goal.
 pub spec fn leads_to(start: State, changes: [Change], goal: State) -> Bool {
   decreases changes.size
 
-  first = changes.first() else return start == goal
+  first = changes.first() else return start.pads(goal)
   start.allows(first) and leads_to(start.after(first), changes[1..], goal)
 }
 
 pub proof fn leads_further(start: State, changes: [Change], goal: State, next: Change) {
-  decreases changes.size
   claim if leads_to(start, changes, goal) and goal.allows(next) {
     leads_to(start, changes + [next], goal.after(next))
   }
 
-  if changes.first() is some(first) { leads_further(start.after(first), changes[1..], goal, next) }
+  leads_on(start, changes, goal, [next], goal.after(next))
 }
 
 pub proof fn leads_on(start: State, changes: [Change], middle: State, more: [Change], goal: State) {
@@ -95,5 +102,61 @@ pub proof fn leads_on(start: State, changes: [Change], middle: State, more: [Cha
 
   if changes.first() is some(first) {
     leads_on(start.after(first), changes[1..], middle, more, goal)
+  } else {
+    padding_is_harmless(start, middle, more, goal)
   }
+}
+
+proof fn padding_is_harmless(padded: State, start: State, changes: [Change], goal: State) {
+  decreases changes.size
+  claim if padded.pads(start) and leads_to(start, changes, goal) { leads_to(padded, changes, goal) }
+
+  if changes.first() is some(first) {
+    prove if padded.pads(start) and start.allows(first) {
+      padded.allows(first) and padded.after(first).pads(start.after(first))
+    } by {
+      cases first
+    }
+
+    padding_is_harmless(padded.after(first), start.after(first), changes[1..], goal)
+  }
+}
+
+// The board partway through a clear.
+pub spec fn State.closed_below(self, slot: Int) -> State {
+  require 0 <= slot <= @slots.size
+
+  State { ..self, slots: vacant_slots(slot) + @slots[slot..] }
+}
+
+pub proof fn closes_next(start: State, closes: [Change], slot: Size) {
+  require slot < start.slots.size, leads_to(start, closes, start.closed_below(slot))
+
+  spec goal = start.closed_below(slot + 1)
+
+  claim if start.slots[slot] is none {
+    leads_to(start, closes, goal)
+  } else {
+    leads_to(start, closes + [:close(slot)], goal)
+  }
+
+  before = start.closed_below(slot)
+  prove goal == if start.slots[slot] is none { before } else { before.after(:close(slot)) }
+  leads_further(start, closes, before, :close(slot))
+}
+
+spec fn default_settings() -> [Change] {
+  [:set_layout(display.default_layout), :set_brightness(display.default_brightness)]
+}
+
+pub proof fn leads_to_reset(start: State, closes: [Change]) {
+  require leads_to(start, closes, start.closed_below(start.slots.size))
+  claim leads_to(start, closes + default_settings(), after_reset(0))
+
+  closed = start.closed_below(start.slots.size)
+  prove leads_to(closed, default_settings(), after_reset(0)) by {
+    unfold leads_to(closed, default_settings(), after_reset(0)) 3
+  }
+
+  leads_on(start, closes, closed, default_settings(), after_reset(0))
 }

@@ -75,7 +75,7 @@ fn Shadow.pass_on_unseen(edit self, changes: [Change]) fails Crash {
     @keeps_blasts_of(old self) and (fails or @is_sound())
   }
 
-  claim if (old self).is_small() and all_stay_below(changes, @slot_count()) { @is_small() }
+  claim if (old self).is_small() and all_stay_below(changes, @most_slots()) { @is_small() }
   claim if succeeds { @queue_size() == old @queue_size() }
 
   for done, change in changes {
@@ -83,7 +83,7 @@ fn Shadow.pass_on_unseen(edit self, changes: [Change]) fails Crash {
       @is_sound_but_for(changes[done..]) and @keeps_blasts_of(old self)
     }
 
-    invariant if (old self).is_small() and all_stay_below(changes, @slot_count()) { @is_small() }
+    invariant if (old self).is_small() and all_stay_below(changes, @most_slots()) { @is_small() }
     invariant @queue_size() == old @queue_size()
 
     if not @is_holding {
@@ -196,10 +196,26 @@ fn Plan.add_step(edit self, step: Step) fails Refusal {
 // A driver has no call for a clear. The closes come first, since a region may be outside the
 // default layout.
 fn Plan.add_clear(edit self) {
+  spec start = (old @record).state()
+  spec earlier = old @changes.size
+
+  claim identical(self, Plan {
+    ..old self,
+    record: Record { regions: (old @record).regions.after_clear() },
+    changes: @changes,
+  })
+
+  claim @extends(old self)
+
   for slot, region in @record.regions.slots {
+    invariant (old @changes).is_prefix_of(@changes) and all_stay_below(@changes[earlier..], 0)
+    invariant leads_to(start, @changes[earlier..], start.closed_below(slot))
+
+    proof state.closes_next(start, @changes[earlier..], slot)
     if region.is_open() { @changes.push(:close(slot)) }
   }
 
+  proof state.leads_to_reset(start, @changes[earlier..])
   @record.regions.clear()
   @record.layout = display.default_layout
   @changes.push(:set_layout(display.default_layout))

@@ -91,8 +91,8 @@ spec fn all_stay_below(changes: [Change], limit: Int) -> Bool {
 spec fn Record.is_reached(self, before: Record, changes: [Change]) -> Bool {
   leads_to(before.state(), changes, @state())
     and @regions.board_number == before.regions.board_number
-    and @regions.slots.size >= before.regions.slots.size
-    and all_stay_below(changes, @regions.slots.size)
+    and @regions.most_slots() >= before.regions.most_slots()
+    and all_stay_below(changes, @regions.most_slots())
 }
 
 spec fn Plan.starts_from(self, record: Record) -> Bool { @record.is_reached(record, @changes) }
