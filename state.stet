@@ -114,8 +114,6 @@ proof fn padding_is_harmless(padded: State, start: State, changes: [Change], goa
   if changes.first() is some(first) {
     prove if padded.pads(start) and start.allows(first) {
       padded.allows(first) and padded.after(first).pads(start.after(first))
-    } by {
-      cases first
     }
 
     padding_is_harmless(padded.after(first), start.after(first), changes[1..], goal)
@@ -141,7 +139,6 @@ pub proof fn closes_next(start: State, closes: [Change], slot: Size) {
   }
 
   before = start.closed_below(slot)
-  prove goal == if start.slots[slot] is none { before } else { before.after(:close(slot)) }
   leads_further(start, closes, before, :close(slot))
 }
 
@@ -154,9 +151,5 @@ pub proof fn leads_to_reset(start: State, closes: [Change]) {
   claim leads_to(start, closes + default_settings(), after_reset(0))
 
   closed = start.closed_below(start.slots.size)
-  prove leads_to(closed, default_settings(), after_reset(0)) by {
-    unfold leads_to(closed, default_settings(), after_reset(0)) 3
-  }
-
   leads_on(start, closes, closed, default_settings(), after_reset(0))
 }

@@ -83,6 +83,7 @@ fn Shadow.pass_on_unseen(edit self, changes: [Change]) fails Crash {
       @is_sound_but_for(changes[done..]) and @keeps_blasts_of(old self)
     }
 
+    // One change leaves the queue for each that joins it.
     invariant if (old self).is_small() and all_stay_below(changes, @most_slots()) { @is_small() }
     invariant @queue_size() == old @queue_size()
 

@@ -41,6 +41,8 @@ proof fn rebuilds_regions(brightness: Brightness, layout: Layout, live: Regions,
 
     // An open one can be opened again, since it's inside the layout and overlaps no other.
     prove if region.is_open() { before.allows(:open(from, region.area())) }
+
+    // That rebuilds a blank one, and any other is then shown its content.
     prove if region.is_open() and region.content is :blank { opened == after }
     prove if region.is_open() { opened.allows(:show(from, region.content)) }
     prove if region.is_open() { opened.after(:show(from, region.content)) == after }
