@@ -68,6 +68,12 @@ fn first_goal<D: Driver>(edit shadow: Shadow<D>) -> Int {
   shadow.add(home, 1)
 }
 
+fn end_match<D: Driver>(edit shadow: Shadow<D>) {
+  claim shadow.region_count() == 0
+
+  shadow.clear()
+}
+
 fn main() {
   var own = Shadow(Unplugged {}), simulated = Shadow(SimulatedDriver())
   Console.print("{first_goal(edit own)} {first_goal(edit simulated)}")
@@ -75,6 +81,8 @@ fn main() {
   Console.print("{first_goal(edit described)}")
   _ = own.update([:set_brightness(60), :sound_horn(:period_end)])
   _ = described.update([:set_brightness(60), :sound_horn(:period_end)])
+  end_match(edit own)
+  end_match(edit described)
 }
 END
 stet prove --thorough
