@@ -44,6 +44,7 @@ right or a text at its left.
 | `show_text(region, text)` | Shows a text | it isn't printable ASCII, or is too wide |
 | `add(region, points)` | Adds to the number shown, and returns the total | there's no number, or the total is too wide |
 | `sound_horn(tone)` | Sounds `:goal`, `:period_end` or `:alarm` | |
+| `clear()` | Closes every region, and goes back to 8 rows of 32 at brightness 100 | |
 | `update(steps)` | Takes any number of steps as one | any step would be |
 | `brightness()`, `layout()`, `content(region)` | Ask the driver, or the record if it's down | |
 | `poll()` | Continues a recovery, and returns true once the board is up to date | |
@@ -56,6 +57,8 @@ a `RefusedStep`, and no call fails because of a crash. To watch a recovery, read
 hears its blasts.
 
 ```stet
+import stadium/scoreboard_shadow { Area, Label }
+
 player = shadow.update([
   :open(Area { row: 1, column: 0, width: 2 }, :number(7)),
   :open(Area { row: 1, column: 3, width: 8 }, :text(Label("SMITH"))),
@@ -69,11 +72,41 @@ _ = shadow.update([:close(name), :add(shirt, 93)]) catch refused {
 Console.print("{shadow.content(name)}")  // JONES
 ```
 
-A `Step` is `:set_brightness`, `:set_layout`, `:open`, `:close`, `:show`, `:add` or `:sound_horn`.
-It takes what that call does, and an open also takes its region's first content. Steps run in order
-under the single calls' rules, and each sees what the earlier ones did. The result has the opens'
-`handles` and the adds' `totals`, each in order. If a step would be refused, nothing changes, and
-the `RefusedStep` has the first such step's `index`, counting from 0, and the `reason`.
+A `Step` is `:set_brightness`, `:set_layout`, `:open`, `:close`, `:show`, `:add`, `:sound_horn` or
+`:clear`. It takes what that call does, and an open also takes its region's first content. Steps run
+in order under the single calls' rules, and each sees what the earlier ones did. The result has the
+opens' `handles` and the adds' `totals`, each in order. If a step would be refused, nothing changes,
+and the `RefusedStep` has the first such step's `index`, counting from 0, and the `reason`.
+
+**Between matches, clear the board.** That needs no handles, and works in every phase. As a step of
+an update, it lets the next match's page replace the last one's with no blank board between them.
+
+```stet
+import stadium/scoreboard_shadow { Area, Label, Layout, Shadow }
+import stadium/scoreboard_shadow/simulation { SimulatedDriver }
+
+fn main() {
+  var shadow = Shadow(SimulatedDriver())
+  for team in ["ROVERS", "UNITED"] {
+    page = shadow.update([
+      :clear,
+      :set_layout(Layout { rows: 1, columns: 9 }),
+      :open(Area { row: 0, column: 0, width: 6 }, :text(Label(team))),
+      :open(Area { row: 0, column: 6, width: 3 }, :number(0)),
+    ])
+
+    _ = shadow.add(page.handles[1], 1)
+    Console.print(shadow.driver.board.lines()[0])  // ROVERS  1, and then UNITED  1
+  }
+
+  shadow.clear()
+  Console.print("regions {shadow.region_count()}")  // regions 0
+}
+```
+
+Every handle from before a clear is refused from then on. That includes one from an earlier step of
+the same update, which is still returned. The Shadow keeps its driver, its pace, its board number
+and its `crash_count`, and blasts that it owes from an outage still sound.
 
 **The crowd sees only whole pictures.** `board.picture()` returns the brightness, the layout and the
 lines that it sees, which are also `board.brightness`, `board.layout` and `board.lines()`. After a
@@ -95,8 +128,8 @@ one may take the other's handle for one of its own regions.
 
 **Call `poll()` when you're idle.** There's no thread. During a recovery, each call that isn't
 refused gives the replacement up to 8 queued calls (set that with `Shadow(driver, pace: n)`), so a
-silent application has to poll. An update's own steps come on top of those, so it always shortens a
-replay's queue. Polling also notices a driver that has died between calls.
+silent application has to poll. The calls for an update or a clear come on top of those, so it always
+shortens a replay's queue. Polling also notices a driver that has died between calls.
 
 **The shadow never gives up on its driver.** If every replacement dies before its replay ends, the
 board stays behind and no blast sounds, though the application's calls still succeed. The blasts
@@ -123,9 +156,9 @@ repeat. Its board has to keep a held picture up through a crash.
 | `start_behind_picture()` | Is called in place of `start`. It holds the picture, and resets just the draft | `reset_draft()` |
 | `release_picture()` | Shows the whole draft at once, and ends the hold | `release_picture()` |
 
-**A driver without them works unchanged,** and its replay is one call shorter. Updates give the same
-answers and the same final board, but the crowd may see their steps one by one, and may see the
-board go blank and fill in during a replay.
+**A driver without them works unchanged,** and its replay is one call shorter. Updates and clears
+give the same answers and the same final board, but the crowd may see their changes one by one, and
+may see the board go blank and fill in during a replay.
 
 ## How it recovers
 
@@ -139,7 +172,8 @@ board go blank and fill in during a replay.
 4. If the replacement dies too, the shadow goes back to step 2.
 
 An update is tried on a copy of the record, which then replaces it. A healthy driver is sent a hold,
-a call for each change (two for an open), a release, and then the blasts.
+a call for each change (two for an open), a release, and then the blasts. `clear()` is an update of
+one step, which is sent as a close for each open region, the layout and the brightness.
 
 A reset can't undo a blast, so each has a cue number, which the board sounds only once. Every blast
 is sounded, however late, with one exception. If a crash interrupts a blast, and someone else uses
@@ -162,7 +196,7 @@ times of eight, for one call:
 bench/updates.stet makes a million two-step updates with 200 regions open. That takes 0.4 to 0.7 s,
 on a machine where the calls above take nearly twice as long. The shadow and the simulated board
 each copy their regions for an update, so on a full board one takes about 11 µs. An update of a
-million steps takes 0.05 s.
+million steps takes 0.05 s. In bench/clears.stet, clearing a full board takes about 0.2 ms.
 
 The simulated board draws its regions only when they're looked at. So calls are cheap, but with 200
 regions, `board.lines()` takes about 2 µs, and comparing two boards about 3 µs.
@@ -200,18 +234,20 @@ from:
   query alters the record.
 - An update gives the handles, the totals and the record that its steps would as single calls. If
   one of those would be refused, it names the first and its reason, and changes nothing.
-- A replay's calls and an update's changes are sent only while the shadow has the picture held. It
-  releases the picture only when no change is queued, and sends no blast during a hold.
+- A clear is never refused. After it, the record has no open region, 8 rows of 32 and brightness
+  100, whatever came before. The pace and the board number stay as they were.
+- A replay's calls, and an update's or a clear's changes, are sent only while the shadow has the
+  picture held. It releases that only when no change is queued, and sends no blast during a hold.
 - Shadows with different board numbers never give equal handles. Each refuses the other's just as it
   would a closed one, in every call and phase, however many regions either has opened and closed.
 - Open regions never overlap, and are always inside the layout. Closing one frees its panels.
 - In the record, a handle keeps its area and its content until a call changes or closes that region.
-  Once it's closed, it never finds a region again.
+  Once it's closed or cleared, it never finds a region again.
 - A replay's calls are all within the board's rules, and together they rebuild the record. No queued
   blast is sent while a change is still waiting.
 - During a replay, each call that isn't refused shortens the queue, unless the driver crashes.
-- If at most n regions were ever open at once, the record has room for just n, and its copy for a
-  replay and the lists of handles are no longer. Between calls, at most 2n + 2 changes are waiting.
+- If at most n regions were ever open at once, the record has at most n slots, and so do its copy
+  for a replay and the lists of handles. Between calls, at most 2n + 2 changes are waiting.
   Blasts that are still owed have no limit. These are counts of items, and not of bytes, and n
   counts the regions that are open partway through an update.
 
@@ -238,6 +274,7 @@ calls.
 - That a recovery begins and ends once the faults stop, and that no crash makes the shadow panic.
 - That, garbage aside, the crowd sees only the pictures of a run without faults, in their order, and
   hears an update's blasts only once it can see all of it. One test looks after every driver call.
+- That a clear keeps `crash_count`.
 - That a replay takes as many calls as this page says, and that the shadow keeps starting drivers
   that die before it ends.
 - That the simulated driver's faults strike when they should, and spoil what they should.
