@@ -287,8 +287,9 @@ calls.
 
 The tests also compare a run with faults, a run without and a plain model. They try pairs of faults
 of every kind at each point of a short match, and random faults in long ones. The benchmarks check
-their answers and their final boards against a run without faults, and test/importer.sh checks that
-an application with its own driver can still be proved.
+their answers and their final boards against a run without faults, and slow/importer.sh checks that
+an application with its own driver can still be proved. It takes over a minute, so `stet test`
+doesn't run it. Run `sh slow/importer.sh` from this folder after changing the code or its claims.
 
 ## What's checked at run time
 
