@@ -207,6 +207,12 @@ The proofs cover calls that return. They don't say that the shadow can't panic, 
 ends. They also assume that only the shadow's calls change the board. So they leave out a driver that
 dies between calls, and anyone else who sounds the horn.
 
+**That the crowd sees only whole pictures is not proved.** The simulated board is proved to keep a
+held picture up. That the shadow asks for a hold before a replay, an update or a clear, and keeps it
+until the last change has been sent, is only tested.
+
+Below, the record is the shadow's own copy of the brightness, the layout and the open regions.
+
 **With the simulated driver,** for any calls, faults, pace and board number, and any board to start
 from:
 
@@ -215,56 +221,53 @@ from:
   report on recovery.
 - Once recovery ends, the two runs' boards have the same brightness, layout, panels and blasts.
 - Each fault that strikes a call of the driver's is reported as a `Crash`.
-- Holding the picture, or starting behind it, leaves it as it was. It then stays through every call
-  and crash, until a release, a plain `start` or wild writes. It's never held while `phase` is
-  `:healthy`. That these parts add up to only whole pictures, in order, is only tested.
+- A held picture stays up through every call and crash, until a release, a plain `start` or wild
+  writes. Taking the hold doesn't change it.
 
-**With any driver that's described** (see below), which the simulated one is:
+**With any driver that describes its board to the prover,** as the simulated one does:
 
-- A query gets the record's answer. Whenever `phase` is `:healthy`, the driver's board has the
-  record's brightness, layout and regions, and no other region.
+- A query gets the record's answer.
+- Whenever `phase` is `:healthy`, the board has the record's brightness, layout and regions, and no
+  other region, and its picture isn't held.
 - The crowd hears the blasts that were asked for, once each and in order, and has heard them all
   whenever `phase` is `:healthy`. It hears none of a refused update's.
 
 **With any driver at all:**
 
-- A call is refused just when the table above says, or its handle finds no open region, and the
-  `Refusal` gives the reason. A refused call changes nothing, in the shadow or its driver. Any other
-  call has just its own effect on the record, so `add` counts its points once. No crash, replay or
-  query alters the record.
+- A call is refused just when the table of calls says, or its handle finds no open region, and the
+  `Refusal` gives the reason. A refused call changes nothing, in the shadow or its driver.
+- Any other call has just its own effect on the record, so `add` counts its points once. No crash,
+  replay or query alters the record.
 - An update gives the handles, the totals and the record that its steps would as single calls. If
   one of those would be refused, it names the first and its reason, and changes nothing.
 - A clear is never refused. After it, the record has no open region, 8 rows of 32 and brightness
   100, whatever came before. The pace and the board number stay as they were.
-- A replay's calls, and an update's or a clear's changes, are sent only while the shadow has the
-  picture held. It releases that only when no change is queued, and sends no blast during a hold.
 - Shadows with different board numbers never give equal handles. Each refuses the other's just as it
-  would a closed one, in every call and phase, however many regions either has opened and closed.
+  would a closed one, in every call and phase.
 - Open regions never overlap, and are always inside the layout. Closing one frees its panels.
 - In the record, a handle keeps its area and its content until a call changes or closes that region.
   Once it's closed or cleared, it never finds a region again.
 - A replay's calls are all within the board's rules, and together they rebuild the record. No queued
   blast is sent while a change is still waiting.
 - During a replay, each call that isn't refused shortens the queue, unless the driver crashes.
-- If at most n regions were ever open at once, the record has at most n slots, and so do its copy
-  for a replay and the lists of handles. Between calls, at most 2n + 2 changes are waiting.
-  Blasts that are still owed have no limit. These are counts of items, and not of bytes, and n
-  counts the regions that are open partway through an update.
+- If at most n regions were ever open at once, even partway through an update, each of the shadow's
+  lists of regions or handles has at most n entries. Between calls, at most 2n + 2 changes are
+  waiting. A clear doesn't lower n, and blasts that are still owed have no limit.
 
-**Of the board and what it shows:**
+**Of the simulated board and what it shows:**
 
-- Sending the board any command twice in a row is the same as sending it once. That includes those
-  by which the simulated driver opens, fills and closes a region, and those for holds. A blast
-  that's sent again isn't heard again, whatever was sent in between, and a new cue is always heard.
+- Sending the board any command twice in a row is the same as sending it once. That includes opening,
+  filling and closing a region, and holding and releasing the picture.
+- A blast that's sent again isn't heard again, whatever was sent in between. One with a new cue is
+  always heard.
 - A `Label` accepts just printable ASCII of up to 16 characters, and gives back the same text. A
-  number fits a region just when it prints in that many characters.
+  number fits a region just when it prints in no more characters than the region has panels.
 - A region's panels show its number at the right or its text at the left, with spaces in the rest,
   and it changes no other panel. Turning the panels into `lines()` is only tested.
 
-To have the second group cover your own driver, set `is_described` and write the trait's spec
-functions, as simulation.stet does. One that can't hold a picture leaves out `is_picture_held`.
-`stet prove` then holds it to the claims in driver.stet. Nothing can prove that it describes real
-hardware truly.
+To describe your own driver's board, set `is_described` and write the trait's spec functions, as
+simulation.stet does. One that can't hold a picture leaves out `is_picture_held`. `stet prove` then
+holds it to the claims in driver.stet. Nothing can prove that it describes real hardware truly.
 
 proved.stet has the laws about whole runs, and soundness.stet says what a Shadow keeps true between
 calls.
