@@ -48,3 +48,55 @@ Each of these is allowed by README.md or NOTES.md, and I saw each happen.
 6. **A clear doesn't give back all of the last match's memory.** A cleared Shadow that once had
    4,096 regions keeps about 35 KB, or 245 KB if it replayed them, where a new one takes under 2 KB.
    That's within README.md's limit, but NOTES.md's rule 6 says that memory follows the open regions.
+
+## 2027-01-07, second review, at 5587a85
+
+I found no new bug. The code hasn't changed since the review above, so its bug and its six questions
+stand. I looked where it didn't, mostly at drivers that a user would write.
+
+**Tried,** outside the repository:
+- A driver that can't be copied and does real I/O, through pipes to a board and a model that I wrote
+  in Python. That was a million calls on 5,042 Shadows, with 94,746 crashes. Drivers died between
+  calls 38,827 times, and also while loading, and after garbling a held draft. New Shadows took over
+  used boards, some in the middle of an outage, and cues began as low as the smallest Int. I checked
+  every answer and blast, the pace, and the picture after each of the driver's calls. The same check
+  caught both slips that I put in a scratch copy: no hold for an update, and a new cue for a retry.
+- TICKET.md's six cases, from an importing program. All give what it says.
+- That an application which never clears is just as fast. bench/main.stet, season.stet and
+  updates.stet take the same time as at 78ac9b3, before clears, to within the noise.
+- Two million opens and closes, blasts, texts or layouts, with 1, 200 or 4,095 regions open, on a
+  healthy, crashing or absent driver. None took over 0.1 s.
+- An importer's `stet release` and `stet prove deps`, and the package's own `stet release`, which
+  pass. So does `stet prove` of a described driver that holds pictures, and of a generic wrapper. It
+  rejects a described driver that rounds the brightness, or that never releases the picture.
+- That `==` on boards and `lines()` notice each of the 4,096 panels, held or not. Also odd texts,
+  `random_faults` at its limits, and the demo.
+
+### For the owner to decide
+README.md or NOTES.md allows each of these, or puts it down to the driver or the caller. I saw each
+happen. The numbers go on from the list above.
+
+7. **Steady updates can freeze the board, even if each driver lives for six replays.** Open 200
+   regions that show 0, so that a replay takes 403 calls, and give each driver 2,500 calls. After a
+   crash, sound `:alarm`, and keep making updates that add 1 to 50 of the regions, with no poll.
+   After 200,000 updates and 4,546 crashes, the board still showed 0, and the alarm hadn't sounded.
+   Then 28 polls put it right. As single calls, the same adds let it recover within 100 calls, and
+   at a pace of 16 it took 25 updates. README.md says that a driver has to outlive the changes made
+   meanwhile, but not that a larger pace helps.
+8. **A driver that leaves out `release_picture` shows nothing, without warning.** With the other two
+   calls for holds, and no `is_described`, it passes `stet check` and builds. With no fault at all,
+   `add` returned 1, the goal sounded and `poll()` returned true, but the board stayed blank.
+9. **A driver for a smaller board ends the application, sometimes calls later.** If it refuses
+   layouts of over 4 rows, as one for TICKET.md's 4 by 20 might, `Shadow(driver)` itself panics. If
+   its limit is 16 rows, asking for 17 panics at once while it's healthy. During an outage that call
+   succeeds, and a later `poll()` panics. A driver has no way to tell the shadow its size.
+10. **A driver that rounds a setting gives its crashes away.** With one that keeps the brightness in
+    tens, after `set_brightness(65)`, five calls of `brightness()` around a crash gave 60, 65, 65,
+    60 and 60. README.md says that a driver has to accept each call, but not that it has to give
+    back just what it was sent, unless it's described.
+11. **The horn depends on the board's cue.** If a board forgets its cue in a crash, a goal whose
+    reply was lost sounds twice. If someone has sounded it with the largest Int as the cue, the next
+    goal panics.
+12. **A number that's one too large can panic where its neighbor is refused.** On 8 by 32, an open
+    at column 63 is refused as outside the layout, but one at column 64 ends the program. So do a
+    width of 17 and a brightness of 101. That matters if they come from an operator or a file.
