@@ -39,6 +39,9 @@ pub fn Shadow.update(edit self, steps: [Step]) -> Updated fails RefusedStep {
     @all_blasts() == old @all_blasts() + tones_of(steps)
   }
 
+  // Each step gains a whole pace on a replay, so updates catch up no later than single calls.
+  claim if succeeds { @gains_on(old self, old @pace * max(steps.size, 1)) }
+
   Plan { record, changes, blasts, answer } = Plan(@record, steps)
   if @phase is :healthy { @fall_behind() }
   proof state.leads_on(@sent, @pending(), @record.state(), changes, record.state())
