@@ -26,7 +26,9 @@
     the application's calls, and in the same order, though it may skip some. A new Shadow may leave
     up what it finds on the board until it's first healthy.
 11. An update's blasts sound in order, and only once the crowd can see all of it.
-12. During a replay, each call that isn't refused shortens the queue, even an update of many steps.
+12. During a replay, each call that isn't refused shortens the queue, unless the driver crashes. An
+    update shortens it by the pace for each step, or empties it, so it gains at least as much as a
+    single call for each step would. An empty update counts as one step.
 13. A driver that can't hold a picture still builds, and gives the same answers and final board.
 14. After a clear, no region is open, the layout is 8 by 32 and the brightness is 100, whatever came
     before. A clear is never refused, in any phase.
@@ -38,6 +40,8 @@
 - A brightness, layout, area or board number that's outside its type's range is the caller's bug,
   and panics where it's made. It isn't a `Refusal`.
 - A refused call never reaches the driver, and doesn't advance a recovery.
+- An update that finds the replacement ready begins its replay, and gains as much on it as any later
+  update would. One that finds it loading asks only once, however many steps it has.
 - A new Shadow resets the board, and can be used before its first driver has started.
 - After a crash, the last picture stays up until a replacement has caught up with the application's
   changes. The new one doesn't wait for the blasts that are owed.

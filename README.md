@@ -128,8 +128,9 @@ one may take the other's handle for one of its own regions.
 
 **Call `poll()` when you're idle.** There's no thread. During a recovery, each call that isn't
 refused gives the replacement up to 8 queued calls (set that with `Shadow(driver, pace: n)`), so a
-silent application has to poll. The calls for an update or a clear come on top of those, so it
-always shortens a replay's queue. Polling also notices a driver that has died between calls.
+silent application has to poll. An update shortens a replay's queue by that pace for each of its
+steps, and an empty one counts as one step. Polling also notices a driver that has died between
+calls.
 
 **The shadow never gives up on its driver.** If every replacement dies before its replay ends, the
 board stays behind and no blast sounds, though the application's calls still succeed. The blasts

@@ -41,8 +41,9 @@ pub type Phase =
   | replaying  // A driver is working through the queue. Changes join the end of it.
   | healthy    // Calls pass straight through.
 
-// How many queued calls the driver is given during one call of the application's. That call may add
-// one to the queue, so with fewer than two, a busy application could keep it from ever emptying.
+// How many queued calls the driver is given for each call of the application's, or each step of an
+// update. A call may add one to the queue, so with fewer than two, a busy application could keep it
+// from ever emptying.
 pub type Pace = Int where it >= 2
 
 // How the application believes that the board is set.

@@ -47,20 +47,23 @@ pub fn Shadow.update(edit self, steps: [Step]) -> Updated fails RefusedStep {
   proof state.leads_on(@sent, @pending(), @record.state(), changes, record.state())
   @record = record
   for tone in blasts { @blasts.push_back(tone) }
-  if @phase is :starting {
-    @continue_recovery()
-  } else {
-    {
-      @pass_on_unseen(changes)
-
-      // The blasts don't count against the pace, which may be the largest Int.
-      @drain_queue(@pace.saturating_add(blasts.size))
-    } catch Crash {} {
-      @lose_driver()
+  {
+    // A replay that hasn't begun will find the changes in the record.
+    if @phase is :starting { @start_driver() } else { @pass_on_unseen(changes) }
+    if @phase is :replaying {
+      @drain_queue(calls_for_update(@pace, steps.size, blasts.size))
     }
+  } catch Crash {} {
+    @lose_driver()
   }
 
   answer
+}
+
+// How many queued calls the driver is given during an update. Its own blasts don't count against
+// the pace. That may be the largest Int, which is already enough to empty any queue.
+fn calls_for_update(pace: Pace, steps: Size, blasts: Size) -> Pace {
+  pace.saturating_mul(max(steps, 1)).saturating_add(blasts)
 }
 
 // Treats a healthy driver as one at the end of its replay, so that an update takes the same path in

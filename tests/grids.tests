@@ -30,8 +30,12 @@ pub fn Grid.next_call_fault(self, kind: FaultKind) -> Fault {
 }
 
 // Returns a filled board whose driver has just died during a poll, and its regions.
-pub fn Grid.crashed(self, kind: FaultKind, pace: Pace, later_faults: List<Fault> = [])
-    -> (Simulated, List<Region>) {
+pub fn Grid.crashed(
+  self,
+  kind: FaultKind,
+  pace: Pace,
+  later_faults: List<Fault> = [],
+) -> (Simulated, List<Region>) {
   var shadow = Shadow(SimulatedDriver([@next_call_fault(kind)] + later_faults), pace)
   regions = @fill(edit shadow)
   expect shadow.phase == :healthy and not shadow.poll()

@@ -92,7 +92,7 @@ pub fn Shadow.sound_horn(edit self, tone: Tone) {
 
 pub fn Shadow.clear(edit self) { _ = @update([:clear]) }
 
-// Queues the whole update, and then delivers that many calls more than usual.
+// Queues the whole update, and then shortens the earlier queue by the pace for each step.
 pub fn Shadow.update(edit self, steps: [Step]) -> (List<Region>, List<Int>) fails RefusedStep {
   before = (@record, @queue, @blasts)
   queued = @queue_size()
@@ -104,19 +104,17 @@ pub fn Shadow.update(edit self, steps: [Step]) -> (List<Region>, List<Int>) fail
     }
   }
 
-  if @phase is :starting {
-    @queue.clear()
-    @continue_recovery()
-    return (handles, totals)
-  }
-
+  if @phase is :starting { @queue.clear() }
+  added = @queue_size() - queued
   {
+    if @phase is :starting { @start_driver() }
+    if @phase is :starting { return (handles, totals) }
     if not @is_holding and not @queue.is_empty() {
       @driver.hold_picture()
       @is_holding = true
     }
 
-    @drain_queue(@pace + @queue_size() - queued)
+    @drain_queue(added + @pace * max(steps.size, 1))
   } catch Crash {} {
     @lose_driver()
   }
