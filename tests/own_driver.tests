@@ -12,6 +12,7 @@ type Spy {
   crash_at: Int? = none,
   refuses_layouts: Bool = false,
   refuses_opens: Bool = false,
+  refuses_queries: Bool = false,
 }
 
 fn Spy.note(edit self, call: Str) fails Crash {
@@ -54,7 +55,11 @@ Spy is Driver {
   fn sound_horn(edit self, cue: Int, tone: Tone) fails Crash { @note("horn {cue} {tone}") }
   fn brightness(edit self) -> Brightness fails Crash { 77 }
   fn layout(edit self) -> Layout fails Crash { Layout { rows: 7, columns: 7 } }
-  fn content(edit self, _handle: Int) -> Content fails Crash | Refusal { :number(77) }
+
+  fn content(edit self, _handle: Int) -> Content fails Crash | Refusal {
+    if @refuses_queries { fail Refusal.unknown_region }
+    :number(77)
+  }
 }
 
 test "a healthy driver is asked each query" {
@@ -62,6 +67,12 @@ test "a healthy driver is asked each query" {
   region = shadow.open(Area { row: 0, column: 0, width: 2 })
   expect shadow.brightness() == 77 and shadow.layout().rows == 7
   expect shadow.content(region) == :number(77)
+}
+
+test "a query that the driver refuses is answered just as it is during an outage" {
+  var shadow = Shadow(Spy { refuses_queries: true })
+  region = shadow.open(Area { row: 0, column: 0, width: 2 })
+  expect shadow.content(region) == :blank and shadow.phase == :healthy
 }
 
 test "a replacement is sent only the live state, and then the new work" {
