@@ -323,15 +323,23 @@ pub fn sound_blasts<D: Driver>(
   (shadow, log)
 }
 
-// Two shadows that have been given the same calls answer the next one alike, however far each has
-// got with a recovery.
-fn answer_both<D: Driver>(edit a: Shadow<D>, edit b: Shadow<D>, call: Call) -> (Answer, Answer) {
-  claim if agree(old a, old b) { result.0 == result.1 and agree(a, b) }
+// Two shadows that have been given the same calls answer the next one alike, whatever their drivers
+// answer, and however far each has got with a recovery.
+pub fn answer_both<D: Driver, E: Driver>(
+  edit a: Shadow<D>,
+  edit b: Shadow<E>,
+  call: Call,
+) -> (Answer, Answer) {
+  claim if identical(old a.record, old b.record) {
+    result.0 == result.1 and identical(a.record, b.record)
+  }
+
+  claim if agree(old a, old b) { agree(a, b) }
 
   (answer(edit a, call), answer(edit b, call))
 }
 
-spec fn agree<D: Driver>(a: Shadow<D>, b: Shadow<D>) -> Bool {
+spec fn agree<D: Driver, E: Driver>(a: Shadow<D>, b: Shadow<E>) -> Bool {
   a.is_sound()
     and b.is_sound()
     and identical(a.record, b.record)

@@ -294,7 +294,7 @@ pub fn Shadow.clear(edit self) {
 }
 
 pub fn Shadow.brightness(edit self) -> Brightness {
-  claim if (old self).is_sound() { result == @record.brightness }
+  claim result == @record.brightness
 
   if @phase is not :healthy {
     @continue_recovery()
@@ -306,7 +306,7 @@ pub fn Shadow.brightness(edit self) -> Brightness {
 }
 
 pub fn Shadow.layout(edit self) -> Layout {
-  claim if (old self).is_sound() { result == @record.layout }
+  claim result == @record.layout
 
   if @phase is not :healthy {
     @continue_recovery()
@@ -319,7 +319,7 @@ pub fn Shadow.layout(edit self) -> Layout {
 
 pub inline fn Shadow.content(edit self, region: Region) -> Content fails Refusal {
   claim if @record.regions.lookup(region) is some(open) {
-    succeeds and (result == open.content or not (old self).is_sound())
+    succeeds and result == open.content
   } else {
     fails :unknown_region
   }
