@@ -6,8 +6,9 @@
   an outage the last match's horn may sound over the next match's picture.
 
 ## Rules that must always hold
-1. The application can't tell that the driver crashed. Whatever its board number, it gets the same
-   answers, handles and refusals as in a run without faults.
+1. The application can't tell that the driver crashed. Whatever its board number, and whatever the
+   driver answers to a query, it gets the same answers, handles and refusals as in a run without
+   faults. A query gives what the application last left, in every phase.
 2. Once recovery ends, the board is just as it would be after a run without faults.
 3. No goal is lost or counted twice, and no horn blast is lost, repeated or out of order, however
    many replacements die. There's one exception. If a crash interrupts a blast, and someone else uses

@@ -46,7 +46,7 @@ right or a text at its left.
 | `sound_horn(tone)` | Sounds `:goal`, `:period_end` or `:alarm` | |
 | `clear()` | Closes every region, and goes back to 8 rows of 32 at brightness 100 | |
 | `update(steps)` | Takes any number of steps as one | any step would be |
-| `brightness()`, `layout()`, `content(region)` | Ask the driver, or the record if it's down | |
+| `brightness()`, `layout()`, `content(region)` | Return what the application last left | |
 | `poll()` | Continues a recovery, and returns true once the board is up to date | |
 
 A closed region's handle is always refused. A refused call fails with a `Refusal`, or an update with
@@ -129,8 +129,8 @@ one may take the other's handle for one of its own regions.
 **Call `poll()` when you're idle.** There's no thread. During a recovery, each call that isn't
 refused gives the replacement up to 8 queued calls (set that with `Shadow(driver, pace: n)`), so a
 silent application has to poll. An update shortens a replay's queue by that pace for each of its
-steps, and an empty one counts as one step. Polling also notices a driver that has died between
-calls.
+steps, and an empty one counts as one step. A poll or a query also notices a driver that has died
+between calls.
 
 **The shadow never gives up on its driver.** If every replacement dies before its replay ends, the
 board stays behind and no blast sounds, though the application's calls still succeed. The blasts
@@ -144,9 +144,10 @@ blasts until a replacement has started.
 
 **Your own driver** implements the `Driver` trait in driver.stet, and fails with `Crash` when it has
 stopped. Its `start` has to reset the board, and it has to accept all that the table above allows.
-The shadow panics if it refuses such a call. Its board has to keep the horn's last cue through a
-crash, or an interrupted blast may sound twice. Nothing else may use up a cue while the driver is
-running, or a blast will be lost.
+The shadow panics if it refuses such a change. A healthy driver is asked each query, but only to see
+that it's still there, so its answer or refusal is ignored. Its board has to keep the horn's last
+cue through a crash, or an interrupted blast may sound twice. Nothing else may use up a cue while
+the driver is running, or a blast will be lost.
 
 To show only whole pictures, a driver has to add all three of these, and each has to be safe to
 repeat. Its board has to keep a held picture up through a crash.
@@ -227,7 +228,6 @@ from:
 
 **With any driver that describes its board to the prover,** as the simulated one does:
 
-- A query gets the record's answer.
 - Whenever `phase` is `:healthy`, the board has the record's brightness, layout and regions, and no
   other region, and its picture isn't held.
 - The crowd hears the blasts that were asked for, once each and in order, and has heard them all
@@ -239,6 +239,8 @@ from:
   `Refusal` gives the reason. A refused call changes nothing, in the shadow or its driver.
 - Any other call has just its own effect on the record, so `add` counts its points once. No crash,
   replay or query alters the record.
+- A query gets the record's answer. So two Shadows with the same record answer any call alike, and
+  then still have the same record, whatever their drivers answer and however often they crash.
 - An update gives the handles, the totals and the record that its steps would as single calls. If
   one of those would be refused, it names the first and its reason, and changes nothing.
 - A clear is never refused. After it, the record has no open region, 8 rows of 32 and brightness
@@ -297,7 +299,7 @@ doesn't run it. Run `sh slow/importer.sh` from this folder after changing the co
 
 ## What's checked at run time
 
-The shadow panics if its driver refuses a call that the rules allow, or if it has a blast to send
+The shadow panics if its driver refuses a change that the rules allow, or if it has a blast to send
 and the board's cue is already the largest Int. Indexes and arithmetic that the compiler hasn't
 proved safe are checked too. So a Shadow never gives out a handle twice: it would panic after about
 2^55 opens, which is 11 years at 100 million a second.

@@ -20,7 +20,8 @@ pub spec data Settings { brightness: Brightness, layout: Layout }
 // The last cue that a board has reached, and all that the crowd has heard, oldest first.
 pub spec data Horn { cue: Int, heard: List<Tone> }
 
-// A driver has to accept every call that the board's rules allow (see README.md).
+// A driver has to accept every change that the board's rules allow (see README.md). The shadow only
+// makes a query to see that it's still there, and ignores the answer.
 //
 // The claims say what else the shadow's proofs rely on. They only bind a driver that sets
 // is_described, and describes its board by the spec functions. Any other driver can leave those

@@ -293,13 +293,15 @@ pub fn Shadow.clear(edit self) {
   }
 }
 
+// The record answers each query, since a driver may not give back just what it was sent. A healthy
+// one is still asked, to notice if it has died.
 pub fn Shadow.brightness(edit self) -> Brightness {
   claim result == @record.brightness
 
   if @phase is not :healthy {
     @continue_recovery()
   } else {
-    { return @driver.brightness() } catch Crash {} { @lose_driver() }
+    _ = @driver.brightness() catch Crash {} { @lose_driver() }
   }
 
   @record.brightness
@@ -311,7 +313,7 @@ pub fn Shadow.layout(edit self) -> Layout {
   if @phase is not :healthy {
     @continue_recovery()
   } else {
-    { return @driver.layout() } catch Crash {} { @lose_driver() }
+    _ = @driver.layout() catch Crash {} { @lose_driver() }
   }
 
   @record.layout
@@ -324,14 +326,17 @@ pub inline fn Shadow.content(edit self, region: Region) -> Content fails Refusal
     fails :unknown_region
   }
 
-  _ = @record.regions.content(region)
+  content = @record.regions.content(region)
   if @handles.get(region.slot) is some(handle) {
-    { return allowed(() => @driver.content(handle)) } catch Crash {} { @lose_driver() }
+    _ = @driver.content(handle) catch problem {
+      // A refusal is ignored like any other answer, since it leaves nothing undone on the board.
+      if problem is Crash {} { @lose_driver() }
+    }
   } else {
     @continue_recovery()
   }
 
-  @record.regions.content(region)
+  content
 }
 
 // Call this when the application is idle. It does a few steps of a recovery, or else checks that

@@ -9,6 +9,7 @@ import ../driver { Crash, Driver, Startup }
 // it. Its answers are fixed, so that a test can tell them from the record's.
 type Spy {
   calls: List<Text> = [],
+  queries: List<Text> = [],
   crash_at: Int? = none,
   refuses_layouts: Bool = false,
   refuses_opens: Bool = false,
@@ -53,20 +54,30 @@ Spy is Driver {
   }
 
   fn sound_horn(edit self, cue: Int, tone: Tone) fails Crash { @note("horn {cue} {tone}") }
-  fn brightness(edit self) -> Brightness fails Crash { 77 }
-  fn layout(edit self) -> Layout fails Crash { Layout { rows: 7, columns: 7 } }
 
-  fn content(edit self, _handle: Int) -> Content fails Crash | Refusal {
+  fn brightness(edit self) -> Brightness fails Crash {
+    @queries.push("brightness")
+    77
+  }
+
+  fn layout(edit self) -> Layout fails Crash {
+    @queries.push("layout")
+    Layout { rows: 7, columns: 7 }
+  }
+
+  fn content(edit self, handle: Int) -> Content fails Crash | Refusal {
+    @queries.push("content #{handle}")
     if @refuses_queries { fail Refusal.unknown_region }
     :number(77)
   }
 }
 
-test "a healthy driver is asked each query" {
+test "a healthy driver is asked each query, but the record answers it" {
   var shadow = Shadow(Spy {})
   region = shadow.open(Area { row: 0, column: 0, width: 2 })
-  expect shadow.brightness() == 77 and shadow.layout().rows == 7
-  expect shadow.content(region) == :number(77)
+  expect shadow.brightness() == 100 and shadow.layout() == Layout { rows: 8, columns: 32 }
+  expect shadow.content(region) == :blank
+  expect shadow.driver.queries == ["brightness", "layout", "content #4"]
 }
 
 test "a query that the driver refuses is answered just as it is during an outage" {

@@ -169,7 +169,7 @@ pub fn Shadow.brightness(edit self) -> Brightness {
   if @phase is not :healthy {
     @continue_recovery()
   } else {
-    { return @driver.brightness() } catch Crash {} { @lose_driver() }
+    _ = @driver.brightness() catch Crash {} { @lose_driver() }
   }
 
   @record.brightness
@@ -179,7 +179,7 @@ pub fn Shadow.layout(edit self) -> Layout {
   if @phase is not :healthy {
     @continue_recovery()
   } else {
-    { return @driver.layout() } catch Crash {} { @lose_driver() }
+    _ = @driver.layout() catch Crash {} { @lose_driver() }
   }
 
   @record.layout
@@ -190,12 +190,10 @@ pub fn Shadow.content(edit self, region: Region) -> Content fails Refusal {
   if @phase is not :healthy {
     @continue_recovery()
   } else {
-    {
-      return @driver.content(@handle(region.slot))
-    } catch problem {
+    _ = @driver.content(@handle(region.slot)) catch problem {
       match problem {
         Crash {} => @lose_driver()
-        Refusal(refusal) => wrongly_refused(refusal)
+        Refusal(_) => {}
       }
     }
   }
