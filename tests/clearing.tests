@@ -1,9 +1,10 @@
 // Clears a small, dimmed board that shows two scores and a name.
 
-import scoreboard_shadow { Layout, RefusedStep, Region, Shadow }
+import scoreboard_shadow { Layout, Pace, RefusedStep, Region, Shadow, Step }
 import ../board { Board, Picture }
 import ../driver { Driver }
 import ../simulation { Fault, FaultKind, SimulatedDriver }
+import ./grids { full_board, the_200 }
 import ./updates { at, finish_recovery, open_with, text }
 
 // The startup, the layout, the brightness, and two calls for each of three regions.
@@ -51,6 +52,26 @@ pub fn change_the_match<D: Driver>(edit shadow: Shadow<D>, board_of: fn(D) -> Bo
   expect board_of(shadow.driver).lines() == ["  0   0 "]
   expect board_of(shadow.driver).brightness == 40
 }
+
+// The driver has to suffer wild writes on its first call after the board has been filled.
+pub fn clear_during_replay<D: Driver>(take driver: D, pace: Pace, board_of: fn(D) -> Board) {
+  var shadow = Shadow(driver, pace)
+  _ = full_board.fill(edit shadow)
+  for _ in 0..3 { expect not shadow.poll() }
+  expect shadow.queue_size() == 8194 - 2 * pace
+
+  shadow.clear()
+  for _ in 0..3 {
+    expect shadow.phase == :healthy and board_of(shadow.driver).picture() == fresh_picture()
+    expect shadow.poll()
+  }
+}
+
+pub const next_page: List<Step> = [
+  :clear,
+  :set_layout(Layout { rows: 1, columns: 8 }),
+  :open(at(0, 0, 3), :number(0)),
+]
 
 test "a clear leaves a new board, and so does a second one" {
   var shadow = Shadow(SimulatedDriver())
@@ -154,4 +175,19 @@ test "a clear neither drops nor repeats a blast that's owed" {
   _ = shadow.update([:sound_horn(:period_end), :clear, :sound_horn(:alarm)])
   finish_recovery(edit shadow)
   expect shadow.driver.board.blasts == [:goal, :period_end, :alarm] and shadow.crash_count == 1
+}
+
+test "a clear during a full board's replay is on the board when it returns" {
+  driver = SimulatedDriver([full_board.next_call_fault(:wild_writes)])
+  clear_during_replay(driver, each(8, 2), simulated => simulated.board)
+}
+
+test "so is the next match's page, and the last match's goal is still heard" {
+  var (shadow, _) = the_200.crashed(:wild_writes, 2)
+  shadow.sound_horn(:goal)
+  expect shadow.queue_size() == 401
+  _ = shadow.update(next_page)
+  expect shadow.driver.board.lines() == ["  0     "] and shadow.driver.board.brightness == 100
+  finish_recovery(edit shadow)
+  expect shadow.driver.board.blasts == [:goal]
 }

@@ -3,12 +3,16 @@
 import scoreboard_shadow { Area, Brightness, Content, Layout, Pace, Refusal, Shadow, Tone }
 import ../board { Picture }
 import ../driver { Crash, Driver, Startup }
-import ../simulation { DriverHandle, Fault, SimulatedDriver }
+import ../simulation { DriverHandle, Fault, FaultKind, SimulatedDriver }
+import ./clearing { next_page }
+import ./grids { the_200 }
 
 type Watched {
   inner: SimulatedDriver,
   // Each new picture, apart from garbage.
   pictures: List<Picture> = [],
+  // How many of those there had been when garbage was last seen.
+  pictures_before_garbage: Size = 0,
   // The picture that was up as each blast was heard.
   blast_pictures: List<Picture> = [],
 }
@@ -27,6 +31,7 @@ fn Watched.look(edit self) {
   picture = @inner.board.picture()
   is_garbage = picture.lines[0].starts_with("#")
   if not is_garbage and @pictures.last() != picture { @pictures.push(picture) }
+  if is_garbage { @pictures_before_garbage = @pictures.size }
   @blast_pictures.grow_to(@inner.board.blasts.size, picture)
 }
 
@@ -141,4 +146,31 @@ test "the crowd sees no half-cleared board, and no blank one between two pages" 
   later = if seen[0] == faultless[0] { seen[1..] } else { seen[..] }
   expect later == faultless[1..].filter(picture => later.has(picture))
   expect seen.last() == faultless.last()
+}
+
+test "garbage gives way to the next page once, wherever a second fault strikes its update" {
+  set_time_limit(120s)
+
+  // The replacement's start and the goal's share of the replay take 3 calls. The update takes the
+  // clear's 2 settings, the page's 3 changes, the release and the goal.
+  second = Fault {
+    after_calls: 3 + each(0..7),
+    kind: each(FaultKind.before_command, :before_reply),
+  }
+
+  faults: List<Fault> = [the_200.next_call_fault(:wild_writes), second]
+  var shadow = Shadow(Watched { inner: SimulatedDriver(faults) }, pace: 2)
+  _ = the_200.fill(edit shadow)
+  expect not shadow.poll()
+  shadow.sound_horn(:goal)
+  earlier = shadow.driver.pictures.size
+  handles = shadow.update(next_page).handles
+  expect shadow.crash_count == 2
+  while not shadow.poll() {}
+
+  page = Picture { brightness: 100, layout: Layout { rows: 1, columns: 8 }, lines: ["  0     "] }
+  expect shadow.driver.pictures[earlier..] == [page]
+  expect shadow.driver.pictures_before_garbage == earlier
+  expect shadow.driver.blast_pictures == [page] and shadow.driver.inner.board.blasts == [:goal]
+  expect handles.size == 1 and shadow.add(handles[0], 1) == 1
 }

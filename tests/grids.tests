@@ -10,6 +10,7 @@ pub type Simulated = Shadow<SimulatedDriver>
 pub data Grid { regions: Size, width: Int }
 
 pub const the_200 = Grid { regions: 200, width: 8 }
+pub const full_board = Grid { regions: 4096, width: 1 }
 
 pub fn Grid.area(self, index: Int) -> Area {
   per_row = 64 / @width
@@ -23,10 +24,10 @@ pub fn Grid.fill<D: Driver>(self, edit shadow: Shadow<D>) -> List<Region> {
   regions
 }
 
-// A fault that strikes the first call after a new Shadow has been filled.
-pub fn Grid.next_call_fault(self, kind: FaultKind) -> Fault {
-  // The startup takes 4 calls, the layout 1 and each region 2.
-  Fault { after_calls: 4 + 1 + 2 * @regions, kind }
+// A fault that strikes the first call after a new Shadow has been filled. The startup takes one
+// call less with a driver that can't hold a picture.
+pub fn Grid.next_call_fault(self, kind: FaultKind, startup_calls: Size = 4) -> Fault {
+  Fault { after_calls: startup_calls + 1 + 2 * @regions, kind }
 }
 
 // Returns a filled board whose driver has just died during a poll, and its regions.

@@ -5,6 +5,7 @@ import ../board { Board }
 import ../driver { Crash, Driver, Startup }
 import ../simulation { DriverHandle, Fault, FaultKind, SimulatedDriver }
 import ./clearing
+import ./grids { full_board }
 import ./updates
 
 // It passes on just the calls that a driver has to have.
@@ -59,6 +60,12 @@ test "so do clears" {
   clearing.clear_twice(edit shadows[0], older => older.inner.board)
   clearing.change_the_match(edit shadows[1], older => older.inner.board)
   expect shadows.all(shadow => shadow.crash_count == crashes)
+}
+
+test "none of the last match's fields appear after a clear that cuts their replay short" {
+  fault = full_board.next_call_fault(:wild_writes, startup_calls: 3)
+  driver = Older { inner: SimulatedDriver([fault]) }
+  clearing.clear_during_replay(driver, each(8, 2), older => older.inner.board)
 }
 
 test "it can take over a board whose picture was left held" {
