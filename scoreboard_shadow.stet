@@ -286,6 +286,7 @@ pub fn Shadow.clear(edit self) {
   claim @region_count() == 0 and @slot_count() == 0
   claim every region: Region { @record.regions.lookup(region) is none }
   claim @pace == old @pace
+  claim @shows_the_record_unless_down(old self)
 
   _ = @update([:clear]) catch _ {
     prove false  // So this can't be reached.

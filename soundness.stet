@@ -20,6 +20,19 @@ spec fn Shadow.is_sound_but_for(self, held: [Change]) -> Bool {
   }
 }
 
+// Whether a driver that was running has crashed, or else has the record up for the crowd to see.
+spec fn Shadow.shows_the_record_unless_down(self, before: Shadow<D>) -> Bool {
+  handles = if @phase is :healthy { @handles } else { @replay_handles }
+  before.phase is :starting
+    or @crash_count > before.crash_count
+    or @phase is not :starting
+      and @waiting_changes() == 0
+      and not @is_holding
+      and if before.is_sound() {
+        mirrors(@driver, handles, @record.state()) and not @driver.is_picture_held()
+      }
+}
+
 internal spec fn Record.state(self) -> State {
   State { brightness: @brightness, layout: @layout, slots: @regions.view() }
 }

@@ -42,6 +42,9 @@ pub fn Shadow.update(edit self, steps: [Step]) -> Updated fails RefusedStep {
   // Each step gains a whole pace on a replay, so updates catch up no later than single calls.
   claim if succeeds { @gains_on(old self, old @pace * max(steps.size, 1)) }
 
+  // A clear doesn't wait for a replay, at any pace.
+  claim if succeeds and steps.has(:clear) { @shows_the_record_unless_down(old self) }
+
   Plan { record, changes, blasts, answer } = Plan(@record, steps)
   if @phase is :healthy { @fall_behind() }
   proof state.leads_on(@sent, @pending(), @record.state(), changes, record.state())

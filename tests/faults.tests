@@ -88,6 +88,10 @@ fn Crowd.look(edit self, shadow: Shadow<SimulatedDriver>, faults: [Fault], up_to
   self = now
 }
 
+fn has_cleared(call: Call, answer: Answer) -> Bool {
+  call is :clear or call is :update(steps) and steps.has(:clear) and answer is :totals(_)
+}
+
 // Returns how many crashes there were.
 fn expect_faults_hidden(
   calls: [Call],
@@ -104,7 +108,11 @@ fn expect_faults_hidden(
     expect faulty.answer(call) == answer
     expect faulty.regions.last() == faultless.regions.last()
     expect faulty.shadow.region_count() == plain.region_count()
-    crowd.look(faulty.shadow, faults, faultless.shadow.driver.board.picture())
+    up_to_date = faultless.shadow.driver.board.picture()
+    crowd.look(faulty.shadow, faults, up_to_date)
+    if has_cleared(call, answer) and faulty.shadow.phase != :starting {
+      expect crowd.picture == up_to_date
+    }
 
     // The crowd has heard no blast too many, and the queue has at most a replay and the blasts.
     heard = faulty.shadow.driver.board.blasts

@@ -110,6 +110,30 @@ test "a replacement is sent only the live state, and then the new work" {
   ]
 }
 
+test "a clear closes what a replay has opened, and the rest of the last match is never sent" {
+  var shadow = Shadow(Spy { crash_at: 8 }, pace: 2)
+  regions = List.filled_by(5, row => shadow.open(Area { row, column: 0, width: 2 }))
+  expect not shadow.poll() and not shadow.poll()
+  shadow.close(regions[0])
+  shadow.clear()
+  expect shadow.phase == :healthy
+  expect shadow.driver.calls[8..] == [
+    "start",
+    "layout 8x32",
+    "brightness 100",
+    "open row 0",
+    "open row 1",
+    "open row 2",
+    "open row 3",
+    "close #12",
+    "close #13",
+    "close #14",
+    "close #15",
+    "layout 8x32",
+    "brightness 100",
+  ]
+}
+
 test "a cue isn't used again, even if a replacement reports a lower one" {
   var shadow = Shadow(Spy { crash_at: 5 })
   shadow.sound_horn(:goal)
