@@ -29,10 +29,12 @@
 11. An update's blasts sound in order, and only once the crowd can see all of it.
 12. During a replay, each call that isn't refused shortens the queue, unless the driver crashes. An
     update shortens it by the pace for each step, or empties it, so it gains at least as much as a
-    single call for each step would. An empty update counts as one step.
+    single call for each step would. An empty update counts as one step, and one that clears may
+    gain more.
 13. A driver that can't hold a picture still builds, and gives the same answers and final board.
 14. After a clear, no region is open, the layout is 8 by 32 and the brightness is 100, whatever came
-    before. A clear is never refused, in any phase.
+    before. A clear is never refused, in any phase. Unless the driver crashes or is still loading,
+    a clear, or an update that has one, is on the board when it returns, at any pace.
 15. An application that never clears pays nothing for it, in its answers, its boards or its speed.
 
 ## Other rules

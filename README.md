@@ -106,7 +106,9 @@ fn main() {
 
 Every handle from before a clear is refused from then on. That includes one from an earlier step of
 the same update, which is still returned. The Shadow keeps its driver, its pace, its board number
-and its `crash_count`, and blasts that it owes from an outage still sound.
+and its `crash_count`, and blasts that it owes from an outage still sound. A clear doesn't wait for a
+replay. Unless the driver crashes or is still loading, it's on the board when it returns, along with
+the rest of its update.
 
 **The crowd sees only whole pictures.** `board.picture()` returns the brightness, the layout and the
 lines that it sees, which are also `board.brightness`, `board.layout` and `board.lines()`. After a
@@ -175,7 +177,8 @@ may see the board go blank and fill in during a replay.
 
 An update is tried on a copy of the record, which then replaces it. A healthy driver is sent a hold,
 a call for each change (two for an open), a release, and then the blasts. `clear()` is an update of
-one step, which is sent as a close for each open region, the layout and the brightness.
+one step, which is sent as a close for each region that the driver has open, the layout and the
+brightness. If changes are waiting, a clear drops all that are ahead of it.
 
 A reset can't undo a blast, so each has a cue number, which the board sounds only once. Every blast
 is sounded, however late, with one exception. If a crash interrupts a blast, and someone else uses
@@ -230,6 +233,8 @@ from:
 
 - Whenever `phase` is `:healthy`, the board has the record's brightness, layout and regions, and no
   other region, and its picture isn't held.
+- That's also so when a clear, or an update that has one, returns, if the driver was running or
+  replaying and hasn't crashed.
 - The crowd hears the blasts that were asked for, once each and in order, and has heard them all
   whenever `phase` is `:healthy`. It hears none of a refused update's.
 
@@ -252,7 +257,9 @@ from:
   Once it's closed or cleared, it never finds a region again.
 - A replay's calls are all within the board's rules, and together they rebuild the record. No queued
   blast is sent while a change is still waiting.
-- During a replay, each call that isn't refused shortens the queue, unless the driver crashes.
+- During a replay, each call that isn't refused shortens the queue, unless the driver crashes. An
+  update shortens it by at least the pace for each step, or empties it. After one that has a clear,
+  no change is waiting and the picture has been released.
 - If at most n regions were ever open at once, even partway through an update, each of the shadow's
   lists of regions or handles has at most n entries. Between calls, at most 2n + 2 changes are
   waiting. A clear doesn't lower n, and blasts that are still owed have no limit.

@@ -18,6 +18,7 @@ pub type Change =
   | close(Size)
   | show(Size, Content)
   | add(Size, Int)
+  | clear  // This takes several of the driver's calls, and never waits behind another change.
 
 // Whether a change opens no slot at or above a limit.
 pub spec fn Change.stays_below(self, limit: Int) -> Bool {

@@ -61,12 +61,12 @@ pub type Shadow<D: Driver> {
   pub readonly crash_count: Int = 0,
   pace: Pace,
   internal readonly record: Record,
-  // The current driver's handle for each slot of the record. It's empty unless the driver is
+  // The current driver's handle for each open slot of the record. It's empty unless the driver is
   // healthy, so the search for a handle also tests the phase.
-  handles: List<D.Handle> = [],
+  handles: List<D.Handle?> = [],
   // The same, during a replay. It changes as the queue drains, so a queued change finds the region
-  // that had the slot when the change was made.
-  replay_handles: List<D.Handle> = [],
+  // that had the slot when the change was made, and a clear finds those that the driver has open.
+  replay_handles: List<D.Handle?> = [],
   replay: Replay = Replay(),
   // Whether the current driver has been told to hold the picture, and not yet to release it.
   is_holding: Bool = false,
@@ -204,7 +204,8 @@ pub fn Shadow.close(edit self, region: Region) fails Refusal {
 
   @record.regions.close(region)
   proof can_pass_on(old self, :close(region.slot), @record)
-  handle = @handles.get(region.slot) else return @defer(:close(region.slot))
+  handle = @handle_for(region) else return @defer(:close(region.slot))
+  @handles[region.slot] = none
   allowed(() => @driver.close(handle)) catch Crash {} { @lose_driver() }
 }
 
@@ -218,7 +219,7 @@ pub inline fn Shadow.show(edit self, region: Region, content: Content) fails Ref
 
   @record.regions.show(region, content)
   proof can_pass_on(old self, :show(region.slot, content), @record)
-  handle = @handles.get(region.slot) else return @defer(:show(region.slot, content))
+  handle = @handle_for(region) else return @defer(:show(region.slot, content))
   allowed(() => @driver.show(handle, content)) catch Crash {} { @lose_driver() }
 }
 
@@ -251,7 +252,7 @@ pub inline fn Shadow.add(edit self, region: Region, points: Int) -> Int fails Re
 
   total = @record.regions.add(region, points)
   proof can_pass_on(old self, :add(region.slot, points), @record)
-  if @handles.get(region.slot) is some(handle) {
+  if @handle_for(region) is some(handle) {
     _ = allowed(() => @driver.add(handle, points)) catch Crash {} { @lose_driver() }
   } else {
     @defer(:add(region.slot, points))
@@ -328,7 +329,7 @@ pub inline fn Shadow.content(edit self, region: Region) -> Content fails Refusal
   }
 
   content = @record.regions.content(region)
-  if @handles.get(region.slot) is some(handle) {
+  if @handle_for(region) is some(handle) {
     _ = @driver.content(handle) catch problem {
       // A refusal is ignored like any other answer, since it leaves nothing undone on the board.
       if problem is Crash {} { @lose_driver() }
@@ -356,6 +357,12 @@ pub fn Shadow.queue_size(self) -> Int { @waiting_changes() + @blasts.size }
 
 fn Shadow.waiting_changes(self) -> Int { @replay.calls_left + @queue.size }
 
+inline fn Shadow.handle_for(self, region: Region) -> D.Handle? { try @handles.get(region.slot) }
+
+inline fn Shadow.replay_handle(self, slot: Size) -> D.Handle {
+  @replay_handles[slot] else panic("a region is opened in the driver before it's used there")
+}
+
 fn Shadow.defer(edit self, change: Change) {
   // A healthy driver has a handle for every open region, so nothing is deferred while it runs.
   require @phase is not :healthy
@@ -381,7 +388,7 @@ inline fn Shadow.deliver(edit self, change: Change) fails Crash {
   })
 
   claim @driver.board_horn() == old @driver.board_horn()
-  claim @replay_handles.size == old @replay_handles.size
+  claim @replay_handles.size <= old @replay_handles.size
     or change is :open(slot, _) and @replay_handles.size == slot + 1
   claim if mirrors(old @driver, old @replay_handles, old @sent)
       and (old @sent).allows(change)
@@ -395,14 +402,46 @@ inline fn Shadow.deliver(edit self, change: Change) fails Crash {
     :set_brightness(level) => @driver.set_brightness(level)
     :set_layout(layout) => @driver.set_layout(layout)
     :open(slot, area) => keep_handle(edit @replay_handles, slot, @driver.open(area))
-    :close(slot) => @driver.close(@replay_handles[slot])
-    :show(slot, content) => @driver.show(@replay_handles[slot], content)
-    :add(slot, points) => _ = @driver.add(@replay_handles[slot], points)
+    :close(slot) => {
+      @driver.close(@replay_handle(slot))
+      @replay_handles[slot] = none
+    }
+    :show(slot, content) => @driver.show(@replay_handle(slot), content)
+    :add(slot, points) => _ = @driver.add(@replay_handle(slot), points)
+    :clear => {
+      clear_board(edit @driver, @replay_handles)
+      @replay_handles.clear()
+    }
   } catch Refusal(refusal) {
     wrongly_refused(refusal)
   }
 
   @sent = proof_only(@sent.after(change))
+}
+
+// A driver has no call for a clear. The closes come first, since a region may be outside the
+// default layout.
+fn clear_board<D: Driver>(edit current: D, handles: [D.Handle?]) fails Crash | Refusal {
+  claim current.board_horn() == (old current).board_horn()
+  claim if has_just(old current, handles, from: 0) {
+    fails Crash
+      or succeeds
+        and driver.is_reset(current)
+        and current.is_picture_held() == (old current).is_picture_held()
+  }
+
+  for done, handle in handles {
+    invariant current.board_horn() == (old current).board_horn()
+    invariant if has_just(old current, handles, from: 0) {
+      has_just(current, handles, from: done)
+        and current.is_picture_held() == (old current).is_picture_held()
+    }
+
+    if handle is some(open) { current.close(open) }
+  }
+
+  current.set_layout(display.default_layout)
+  current.set_brightness(display.default_brightness)
 }
 
 fn Shadow.release_picture(edit self) fails Crash {
@@ -430,14 +469,18 @@ fn Shadow.take_cue(edit self) -> Int {
   @last_cue
 }
 
-// A vacant slot may hold any handle, since nothing is sent for it until it's opened again.
-inline fn keep_handle<Handle: Plain>(edit handles: List<Handle>, slot: Size, handle: Handle) {
-  claim handles.size == max(old handles.size, slot + 1) and identical(handles[slot], handle)
-  claim every other in 0..old handles.size {
-    other == slot or identical(handles[other], (old handles)[other])
+inline fn keep_handle<Handle: Plain>(edit handles: List<Handle?>, slot: Size, handle: Handle) {
+  claim handles.size == max(old handles.size, slot + 1) and identical(handles[slot], some(handle))
+  claim every other in 0..handles.size {
+    other == slot
+      or if other < old handles.size {
+        identical(handles[other], (old handles)[other])
+      } else {
+        handles[other] is none
+      }
   }
 
-  while handles.size <= slot { handles.push(handle) }
+  while handles.size <= slot { handles.push(none) }
   handles[slot] = handle
 }
 
@@ -458,6 +501,10 @@ fn Shadow.lose_driver(edit self) {
   @crash_count += 1
   @handles.clear()
   @replay_handles.clear()
+  @drop_waiting_changes()
+}
+
+fn Shadow.drop_waiting_changes(edit self) {
   @replay.abandon()
   @queue.clear()
 }

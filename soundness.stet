@@ -40,27 +40,36 @@ internal spec fn Record.state(self) -> State {
 // The changes that a replacement has yet to be sent.
 spec fn Shadow.pending(self) -> [Change] { @replay.remaining() + @queue.items() }
 
-// Whether a driver is running, and its board is set just as the state says. Each open slot has a
-// handle of its own, and the board has no other region.
-internal spec fn mirrors<D: Driver>(driver: D, handles: [D.Handle], state: State) -> Bool {
-  slot_count = state.slots.size
+// Whether a driver is running, and its board is set just as the state says. Just the open slots
+// have handles.
+internal spec fn mirrors<D: Driver>(driver: D, handles: [D.Handle?], state: State) -> Bool {
   driver.board_settings() == Settings { brightness: state.brightness, layout: state.layout }
-    and (every slot in 0..slot_count {
+    and has_just(driver, handles, from: 0)
+    and (every slot in 0..state.slots.size {
       if state.slots[slot] is some(open) {
-        slot < handles.size and driver.board_region(handles[slot]) == open
+        slot < handles.size
+          and handles[slot] is some(handle)
+          and driver.board_region(handle) == open
       }
     })
-    and (every i in 0..slot_count {
-      every j in 0..slot_count {
-        if i != j and state.slots[i] is not none and state.slots[j] is not none {
-          not identical(handles[i], handles[j])
-        }
+    and every slot in 0..handles.size { handles[slot] is none or state.at(slot) is not none }
+}
+
+// Whether a driver is running, each handle from some slot on has a region of its own, and the board
+// has no other region.
+spec fn has_just<D: Driver>(driver: D, handles: [D.Handle?], from: Size) -> Bool {
+  driver.board_settings() is not none
+    and (every slot in from..handles.size {
+      if handles[slot] is some(handle) { driver.board_region(handle) is not none }
+    })
+    and (every i in from..handles.size {
+      every j in from..handles.size {
+        i == j or handles[i] is none or not identical(handles[i], handles[j])
       }
     })
     and every handle: D.Handle {
-      driver.board_region(handle) is none or any slot in 0..slot_count {
-        state.slots[slot] is not none and identical(handles[slot], handle)
-      }
+      driver.board_region(handle) is none
+        or any slot in from..handles.size { identical(handles[slot], some(handle)) }
     }
 }
 
@@ -113,22 +122,29 @@ proof fn can_pass_on<D: Driver>(before: Shadow<D>, change: Change, record: Recor
 }
 
 // Whether there's a handle for a change, and the driver has claimed that it won't refuse it.
-spec fn accepts<D: Driver>(current: D, handles: [D.Handle], change: Change) -> Bool {
+spec fn accepts<D: Driver>(current: D, handles: [D.Handle?], change: Change) -> Bool {
   current.board_settings() is not none and match change {
     :set_brightness(_) => true
     :set_layout(layout) => driver.all_fit_in(current, layout)
     :open(_, area) => driver.has_room_for(current, area)
-    :close(slot) => slot < handles.size and current.board_region(handles[slot]) is not none
-    :show(slot, content) => slot < handles.size
-      and current.board_region(handles[slot]) is some(open)
-      and content.fits(open.area.width)
-    :add(slot, points) => slot < handles.size
-      and current.board_region(handles[slot]) is some(open)
-      and open.plus(points) is not none
+    :close(slot) => region_in(current, handles, slot) is not none
+    :show(slot, content) =>
+      region_in(current, handles, slot) is some(open) and content.fits(open.area.width)
+    :add(slot, points) =>
+      region_in(current, handles, slot) is some(open) and open.plus(points) is not none
+    :clear => has_just(current, handles, from: 0)
   }
 }
 
-proof fn mirror_accepts<D: Driver>(current: D, handles: [D.Handle], state: State, change: Change) {
+spec fn region_in<D: Driver>(current: D, handles: [D.Handle?], slot: Size) -> display.OpenRegion? {
+  if slot < handles.size and handles[slot] is some(handle) {
+    current.board_region(handle)
+  } else {
+    none
+  }
+}
+
+proof fn mirror_accepts<D: Driver>(current: D, handles: [D.Handle?], state: State, change: Change) {
   claim if mirrors(current, handles, state) and state.allows(change) {
     accepts(current, handles, change)
   }

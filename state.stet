@@ -28,7 +28,7 @@ pub spec fn State.at(self, slot: Int) -> OpenRegion? {
 // Whether the board's rules allow a change, so that a driver has to accept it.
 pub spec fn State.allows(self, change: Change) -> Bool {
   match change {
-    :set_brightness(_) => true
+    :set_brightness(_) | :clear => true
     :set_layout(layout) => every slot in @slots {
       if slot is some(open) { layout.contains(open.area) }
     }
@@ -58,6 +58,7 @@ pub spec fn State.after(self, change: Change) -> State {
       open = @at(slot) else return self
       @with_slot(slot, open.plus(points))
     }
+    :clear => after_reset(0)
   }
 }
 
@@ -70,19 +71,11 @@ pub spec fn placed(slots: [OpenRegion?], slot: Size, region: OpenRegion?) -> Lis
   if slot < slots.size { slots.with_item_at(slot, region) } else { slots + [region] }
 }
 
-// Whether this is another state, but for more vacant slots at its end, such as a clear drops.
-pub spec fn State.pads(self, other: State) -> Bool {
-  @brightness == other.brightness
-    and @layout == other.layout
-    and @slots.size >= other.slots.size
-    and every slot in 0..@slots.size { @slots[slot] == other.at(slot) }
-}
-
 // Whether each change is allowed in its turn, and together they reach the goal.
 pub spec fn leads_to(start: State, changes: [Change], goal: State) -> Bool {
   decreases changes.size
 
-  first = changes.first() else return start.pads(goal)
+  first = changes.first() else return start == goal
   start.allows(first) and leads_to(start.after(first), changes[1..], goal)
 }
 
@@ -102,54 +95,14 @@ pub proof fn leads_on(start: State, changes: [Change], middle: State, more: [Cha
 
   if changes.first() is some(first) {
     leads_on(start.after(first), changes[1..], middle, more, goal)
-  } else {
-    padding_is_harmless(start, middle, more, goal)
   }
 }
 
-proof fn padding_is_harmless(padded: State, start: State, changes: [Change], goal: State) {
-  decreases changes.size
-  claim if padded.pads(start) and leads_to(start, changes, goal) { leads_to(padded, changes, goal) }
+// The changes before a clear make no difference to where it leads.
+pub proof fn skips_to_clear(start: State, skipped: [Change], rest: [Change], goal: State) {
+  require rest.size > 0 and rest[0] is :clear
+  decreases skipped.size
+  claim if leads_to(start, skipped + rest, goal) { leads_to(start, rest, goal) }
 
-  if changes.first() is some(first) {
-    prove if padded.pads(start) and start.allows(first) {
-      padded.allows(first) and padded.after(first).pads(start.after(first))
-    }
-
-    padding_is_harmless(padded.after(first), start.after(first), changes[1..], goal)
-  }
-}
-
-// The board partway through a clear.
-pub spec fn State.closed_below(self, slot: Int) -> State {
-  require 0 <= slot <= @slots.size
-
-  State { ..self, slots: vacant_slots(slot) + @slots[slot..] }
-}
-
-pub proof fn closes_next(start: State, closes: [Change], slot: Size) {
-  require slot < start.slots.size, leads_to(start, closes, start.closed_below(slot))
-
-  spec goal = start.closed_below(slot + 1)
-
-  claim if start.slots[slot] is none {
-    leads_to(start, closes, goal)
-  } else {
-    leads_to(start, closes + [:close(slot)], goal)
-  }
-
-  before = start.closed_below(slot)
-  leads_further(start, closes, before, :close(slot))
-}
-
-spec fn default_settings() -> [Change] {
-  [:set_layout(display.default_layout), :set_brightness(display.default_brightness)]
-}
-
-pub proof fn leads_to_reset(start: State, closes: [Change]) {
-  require leads_to(start, closes, start.closed_below(start.slots.size))
-  claim leads_to(start, closes + default_settings(), after_reset(0))
-
-  closed = start.closed_below(start.slots.size)
-  leads_on(start, closes, closed, default_settings(), after_reset(0))
+  if skipped.first() is some(first) { skips_to_clear(start.after(first), skipped[1..], rest, goal) }
 }

@@ -52,7 +52,7 @@ pub fn Shadow.update(edit self, steps: [Step]) -> Updated fails RefusedStep {
   for tone in blasts { @blasts.push_back(tone) }
   {
     // A replay that hasn't begun will find the changes in the record.
-    if @phase is :starting { @start_driver() } else { @pass_on_unseen(changes) }
+    if @phase is :starting { @start_driver() } else { @pass_on_update(changes) }
     if @phase is :replaying {
       @drain_queue(calls_for_update(@pace, steps.size, blasts.size))
     }
@@ -76,6 +76,32 @@ fn Shadow.fall_behind(edit self) {
   @handles.clear()
   @sent = proof_only(@record.state())
   @phase = :replaying
+}
+
+// A clear supersedes every change that's ahead of it, so it doesn't wait behind a replay.
+fn Shadow.pass_on_update(edit self, changes: [Change]) fails Crash {
+  require @phase is :replaying
+  claim if (old self).is_sound_but_for(changes) {
+    @keeps_blasts_of(old self) and (fails or @is_sound())
+  }
+
+  claim if (old self).is_small() and all_stay_below(changes, @most_slots()) { @is_small() }
+  claim if succeeds {
+    @waiting_changes() == if changes.has(:clear) { 0 } else { old @waiting_changes() }
+  }
+
+  if @waiting_changes() > 0 and changes.find(:clear) is some(first) {
+    proof state.skips_to_clear(
+      @sent,
+      @pending() + changes[..first],
+      changes[first..],
+      @record.state(),
+    )
+    @drop_waiting_changes()
+    @pass_on_unseen(changes[first..])
+  } else {
+    @pass_on_unseen(changes)
+  }
 }
 
 fn Shadow.pass_on_unseen(edit self, changes: [Change]) fails Crash {
@@ -134,6 +160,7 @@ fn Plan.new(record: Record, steps: [Step]) -> Plan fails RefusedStep {
   }
 
   claim if succeeds { result.record.keeps_others(record, steps) }
+  claim if succeeds { result.changes.has(:clear) == steps.has(:clear) }
 
   var plan = Plan { record }
   for index, step in steps {
@@ -142,6 +169,7 @@ fn Plan.new(record: Record, steps: [Step]) -> Plan fails RefusedStep {
 
     // The changes so far would take a driver from the old record to the plan's.
     invariant plan.starts_from(record) and plan.blasts == tones_of(steps[..index])
+    invariant plan.changes.has(:clear) == steps[..index].has(:clear)
 
     proof first_refusal_stands(record, steps, index + 1)
     spec before = plan
@@ -168,6 +196,9 @@ fn Plan.add_step(edit self, step: Step) fails Refusal {
   }
 
   claim if succeeds { @extends(old self) }
+  claim if succeeds {
+    @changes.has(:clear) == ((old @changes).has(:clear) or step is :clear)
+  }
 
   match step {
     :set_brightness(level) => {
@@ -199,36 +230,10 @@ fn Plan.add_step(edit self, step: Step) fails Refusal {
       @changes.push(:add(region.slot, points))
     }
     :sound_horn(tone) => @blasts.push(tone)
-    :clear => @add_clear()
+    :clear => {
+      @record.regions.clear()
+      (@record.layout, @record.brightness) = (display.default_layout, display.default_brightness)
+      @changes.push(:clear)
+    }
   }
-}
-
-// A driver has no call for a clear. The closes come first, since a region may be outside the
-// default layout.
-fn Plan.add_clear(edit self) {
-  spec start = (old @record).state()
-  spec earlier = old @changes.size
-
-  claim identical(self, Plan {
-    ..old self,
-    record: Record { regions: (old @record).regions.after_clear() },
-    changes: @changes,
-  })
-
-  claim @extends(old self)
-
-  for slot, region in @record.regions.slots {
-    invariant (old @changes).is_prefix_of(@changes) and all_stay_below(@changes[earlier..], 0)
-    invariant leads_to(start, @changes[earlier..], start.closed_below(slot))
-
-    proof state.closes_next(start, @changes[earlier..], slot)
-    if region.is_open() { @changes.push(:close(slot)) }
-  }
-
-  proof state.leads_to_reset(start, @changes[earlier..])
-  @record.regions.clear()
-  @record.layout = display.default_layout
-  @changes.push(:set_layout(display.default_layout))
-  @record.brightness = display.default_brightness
-  @changes.push(:set_brightness(display.default_brightness))
 }

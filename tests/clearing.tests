@@ -142,17 +142,16 @@ test "a clear works while the replacement is loading" {
   expect shadow.driver.board.picture() == fresh_picture("  0") and shadow.crash_count == 1
 }
 
-test "each clear shortens a replay's queue, and the last picture stays until it's empty" {
+test "the last picture stays until a clear ends the replay, wherever that has got to" {
   fault = Fault { after_calls: setup_calls, kind: :before_command }
   var shadow = Shadow(SimulatedDriver([fault]), pace: 2)
   _ = set_up(edit shadow)
   before = shadow.driver.board.picture()
-  expect not shadow.poll() and not shadow.poll()
-  for queued in [6, 4, 2] {
-    expect shadow.queue_size() == queued and shadow.driver.board.picture() == before
-    shadow.clear()
+  for _ in 0..each(1..=4) {
+    expect not shadow.poll() and shadow.driver.board.picture() == before
   }
 
+  shadow.clear()
   expect shadow.phase == :healthy and shadow.driver.board == Board()
 }
 

@@ -12,6 +12,7 @@ type Change =
   | close(Size)
   | show(Size, Content)
   | add(Size, Int)
+  | clear
 
 pub type Step =
   | set_brightness(Brightness)
@@ -92,7 +93,8 @@ pub fn Shadow.sound_horn(edit self, tone: Tone) {
 
 pub fn Shadow.clear(edit self) { _ = @update([:clear]) }
 
-// Queues the whole update, and then shortens the earlier queue by the pace for each step.
+// Queues the whole update, and then shortens the earlier queue by the pace for each step. If
+// the board is behind, a clear drops the changes that are ahead of it.
 pub fn Shadow.update(edit self, steps: [Step]) -> (List<Region>, List<Int>) fails RefusedStep {
   before = (@record, @queue, @blasts)
   queued = @queue_size()
@@ -105,7 +107,12 @@ pub fn Shadow.update(edit self, steps: [Step]) -> (List<Region>, List<Int>) fail
   }
 
   if @phase is :starting { @queue.clear() }
-  added = @queue_size() - queued
+  var added = @queue_size() - queued
+  if not before.1.is_empty() and @queue.has(:clear) {
+    while @queue[0] is not :clear { @queue.pop_front() }
+    added = @queue.size + @blasts.size - before.2.size
+  }
+
   {
     if @phase is :starting { @start_driver() }
     if @phase is :starting { return (handles, totals) }
@@ -154,13 +161,8 @@ fn Shadow.queue_step(edit self, step: Step, edit handles: List<Region>, edit tot
     }
     :sound_horn(tone) => @blasts.push_back(tone)
     :clear => {
-      for slot, occupant in @record.slots {
-        if occupant is not none { @queue.push_back(:close(slot)) }
-      }
-
       @record.reset()
-      @queue.push_back(:set_layout(@record.layout))
-      @queue.push_back(:set_brightness(@record.brightness))
+      @queue.push_back(:clear)
     }
   }
 }
@@ -238,6 +240,14 @@ fn Shadow.deliver(edit self, change: Change) fails Crash {
     }
     :show(slot, content) => @driver.show(@handle(slot), content)
     :add(slot, points) => _ = @driver.add(@handle(slot), points)
+    :clear => {
+      for slot in 0..@handles.size {
+        if @handles[slot] is not none { @deliver(:close(slot)) }
+      }
+
+      @driver.set_layout(Layout { rows: 8, columns: 32 })
+      @driver.set_brightness(100)
+    }
   } catch Refusal(refusal) {
     wrongly_refused(refusal)
   }
