@@ -25,3 +25,7 @@ grep -q ' 2000 crashes' "$folder/report"
 # Clears of a full board, and an update with half a million. It fails if anything is left up.
 stet build bench/clears.stet -o "$folder/clears"
 "$folder/clears"
+
+# A million updates after a full board has been cleared. It fails if the last match slows them.
+stet build bench/next_match.stet -o "$folder/next_match"
+"$folder/next_match"

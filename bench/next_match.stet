@@ -1,0 +1,57 @@
+// Times a million updates of a small match that follows a full board. It fails if they're much
+// slower than on a new Shadow, or leave the wrong scores.
+
+import scoreboard_shadow { Area, Layout, Region, Shadow, Step }
+import ../simulation { Fault, SimulatedDriver }
+
+type Simulated = Shadow<SimulatedDriver>
+
+data WrongScores {}
+data TooSlow {}
+
+const two_scores: List<Step> = [
+  :open(Area { row: 0, column: 0, width: 8 }, :number(0)),
+  :open(Area { row: 0, column: 8, width: 8 }, :number(0)),
+]
+
+fn full_board(is_replayed: Bool) -> Simulated {
+  // The startup takes 4 calls, the layout 1, and the update a hold, a release and 2 for each
+  // region.
+  fault = Fault { after_calls: 4 + 1 + 2 + 2 * 4096, kind: :before_command }
+  var shadow = Shadow(SimulatedDriver(if is_replayed { [fault] } else { [] }))
+  shadow.set_layout(Layout { rows: 64, columns: 64 })
+  _ = shadow.update(List.filled_by(4096, panel => {
+    Step.open(Area { row: panel / 64, column: panel % 64, width: 1 }, :number(0))
+  }))
+
+  while not shadow.poll() {}
+  shadow
+}
+
+fn time_match(title: Str, edit shadow: Simulated, scores: [Region]) -> Duration {
+  steps = scores.map(score => Step.add(score, 1))
+  start = Clock.monotonic()
+  for _ in 0..1_000_000 { _ = shadow.update(steps) }
+  time = Clock.monotonic() - start
+  Console.print("{title}: {time.float_seconds().to_fixed(2)} s, {shadow.crash_count} crashes")
+  if shadow.driver.board.lines()[0].trim_end() != " 1000000 1000000" { fail WrongScores {} }
+  time
+}
+
+fn main() {
+  var fresh = Shadow(SimulatedDriver())
+  fresh_scores = fresh.update(two_scores).handles
+  usual = time_match("On a new Shadow", edit fresh, fresh_scores)
+  for is_replayed in [false, true] {
+    for is_one_update in [false, true] {
+      var shadow = full_board(is_replayed)
+      var steps = copy two_scores
+      if is_one_update { steps.insert(0, :clear) } else { shadow.clear() }
+      scores = shadow.update(steps).handles
+      title = if is_one_update { "After an update that clears" } else { "After a clear" }
+
+      // This leaves room for a busy machine. tests/next_match.tests compares the work exactly.
+      if time_match(title, edit shadow, scores) > usual * 8 { fail TooSlow {} }
+    }
+  }
+}
