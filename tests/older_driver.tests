@@ -9,9 +9,9 @@ import ./grids { full_board }
 import ./updates
 
 // It passes on just the calls that a driver has to have.
-type Older { inner: SimulatedDriver }
+pub data Older { inner: SimulatedDriver }
 
-Older is Driver {
+pub Older is Driver {
   Handle = DriverHandle
 
   fn start(edit self) -> Startup fails Crash { @inner.start() }

@@ -1,0 +1,63 @@
+// Ends all kinds of matches with a clear, and compares the shadow with a new one.
+
+import scoreboard_shadow { Layout, Shadow, Step }
+import sim
+import ../driver { Driver }
+import ../simulation { Fault, FaultKind, SimulatedDriver }
+import ./grids { Grid }
+import ./older_driver { Older }
+
+type Many = Int where 0 <= it <= 300
+type Few = Int where 0 <= it <= 12
+type Faults = List<(Many, FaultKind, Few)> where it.size <= 3
+
+data LastMatch {
+  regions: Many,
+  // The first fault strikes once the regions are up, and the others follow it.
+  faults: Faults,
+  // After that, each region that's closed takes a call, and so does each poll.
+  closes: Many,
+  polls: Few,
+  // The update that clears first opens this many more.
+  late_opens: Many,
+}
+
+fn LastMatch.driver(self, startup_calls: Size) -> SimulatedDriver {
+  first = Grid { regions: @regions, width: 1 }.next_call_fault(:wild_writes, startup_calls)
+  SimulatedDriver(List.filled_by(@faults.size, index => {
+    (gap, kind, loading_polls) = @faults[index]
+    Fault { after_calls: if index == 0 { first.after_calls } else { gap }, kind, loading_polls }
+  }))
+}
+
+// Returns a shadow that's healthy after the clear.
+fn LastMatch.played<D: Driver>(self, take driver: D) -> Shadow<D> {
+  var shadow = Shadow(driver, pace: 2)
+  grid = Grid { regions: @regions, width: 1 }
+  for region in grid.fill(edit shadow).first_items(@closes) { shadow.close(region) }
+  for _ in 0..@polls { _ = shadow.poll() }
+  opens = List.filled_by(@late_opens, index => Step.open(grid.area(@regions + index), :number(0)))
+  _ = shadow.update(opens + [:clear])
+  while not shadow.poll() {}
+  shadow
+}
+
+// An update's time goes on copying the regions, so this measures it without a clock.
+fn bytes_for_an_update<D: Driver>(take healthy: Shadow<D>) -> Int {
+  var shadow = take healthy
+  steps = Grid { regions: 2, width: 8 }.fill(edit shadow).map(score => Step.add(score, 1))
+  loop {
+    // The first update may grow the queue, and a fault that's left may strike either.
+    (was_healthy, crash_count) = (shadow.poll(), shadow.crash_count)
+    _ = shadow.update(steps)
+    bytes = sim.bytes_allocated(() => { _ = shadow.update(steps) })
+    if was_healthy and shadow.crash_count == crash_count { return bytes }
+  }
+}
+
+test "an update after a clear copies just what it does on a new Shadow" (last: LastMatch) {
+  expect bytes_for_an_update(last.played(last.driver(4)))
+    == bytes_for_an_update(Shadow(SimulatedDriver()))
+  expect bytes_for_an_update(last.played(Older { inner: last.driver(3) }))
+    == bytes_for_an_update(Shadow(Older { inner: SimulatedDriver() }))
+}
