@@ -36,6 +36,7 @@
     before. A clear is never refused, in any phase. Unless the driver crashes or is still loading,
     a clear, or an update that has one, is on the board when it returns, at any pace.
 15. An application that never clears pays nothing for it, in its answers, its boards or its speed.
+16. After a clear, updates are as fast as on a new Shadow, however large the last match was.
 
 ## Other rules
 - Numbers may be negative, and the minus sign takes a panel.

@@ -201,7 +201,8 @@ times of eight, for one call:
 bench/updates.stet makes a million two-step updates with 200 regions open. That takes 0.4 to 0.7 s,
 on a machine where the calls above take nearly twice as long. The shadow and the simulated board
 each copy their regions for an update, so on a full board one takes about 11 µs. An update of a
-million steps takes 0.05 s. In bench/clears.stet, clearing a full board takes about 0.2 ms.
+million steps takes 0.05 s. In bench/clears.stet, clearing a full board takes about 0.1 ms. In
+bench/next_match.stet, the updates that follow are as fast as on a new Shadow.
 
 The simulated board draws its regions only when they're looked at. So calls are cheap, but with 200
 regions, `board.lines()` takes about 2 µs, and comparing two boards about 3 µs.

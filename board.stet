@@ -92,6 +92,9 @@ pub inline fn Board.execute(edit self, command: Command) {
     :set_layout(layout) => {
       @draft_layout = layout
       if @held is none { @layout = layout }
+
+      // This is how a clear looks to the board. Each later hold would copy the vacant slots.
+      if @regions.count() == 0 { @regions.clear() }
     }
     :write(area, glyphs) => {
       if not @regions.slots.is_empty() { @flatten() }
