@@ -1,10 +1,11 @@
 // Ends all kinds of matches with a clear, and compares the shadow with a new one.
 
-import scoreboard_shadow { Layout, Shadow, Step }
+import scoreboard_shadow { Area, Phase, Shadow, Step }
 import sim
+import tasks
 import ../driver { Driver }
 import ../simulation { Fault, FaultKind, SimulatedDriver }
-import ./grids { Grid }
+import ./grids { Grid, Simulated, full_board }
 import ./older_driver { Older }
 
 type Many = Int where 0 <= it <= 300
@@ -60,4 +61,32 @@ test "an update after a clear copies just what it does on a new Shadow" (last: L
     == bytes_for_an_update(Shadow(SimulatedDriver()))
   expect bytes_for_an_update(last.played(Older { inner: last.driver(3) }))
     == bytes_for_an_update(Shadow(Older { inner: SimulatedDriver() }))
+}
+
+test "a hundred cleared Shadows take about as much memory as a hundred new ones" {
+  set_time_limit(120s)
+  phase = each(Phase.all)
+
+  // A new one takes about 12 KB, and the one that's playing takes up to 1.5 MB.
+  kept = tasks.isolated(tasks.Limits { memory: 100 * 12_000 + 1_500_000 }, f: () => {
+    var shadows = List<Simulated>()
+    shadows.reserve_exact(100)
+    for _ in 0..100 {
+      fault = Fault { ..full_board.next_call_fault(:before_command), loading_polls: 1 }
+      var shadow = Shadow(SimulatedDriver([fault]), pace: 2000)
+      regions = full_board.fill(edit shadow)
+      expect not shadow.poll()
+      while shadow.phase != phase { _ = shadow.poll() }
+      shadow.clear()
+      while not shadow.poll() {}
+
+      _ = shadow.open(Area { row: 0, column: 0, width: 1 })
+      for region in regions { expect shadow.content(region) fails :unknown_region }
+      shadows.push(shadow)
+    }
+
+    shadows.size
+  })
+
+  expect kept == 100
 }
