@@ -75,8 +75,6 @@ pub type Regions {
   next_serial: Serial,
   // For each row, a bit for each column that an open region covers.
   covered: [u64; display.max_rows] = [0; display.max_rows],
-  // The most slots that any clear has dropped.
-  most_cleared: ProofOnly<Size> = proof_only(0),
 }
   // A vacant slot is empty and is listed once, so a new region never displaces an open one.
   claim every slot in @vacant_slots { slot < @slots.size and not @slots[slot].is_open() }
@@ -112,7 +110,6 @@ pub fn Regions.new(board_number: BoardNumber = 0) -> Regions {
 
 // Closes every region. Their handles find nothing from then on.
 pub fn Regions.clear(edit self) {
-  @most_cleared = proof_only(max(@most_cleared, @slots.size))
   @slots.clear()
   @vacant_slots.clear()
   @covered.fill(0)
@@ -345,9 +342,6 @@ pub spec fn Regions.after_clear(self) -> Regions {
   next.clear()
   next
 }
-
-// The most slots that there have ever been.
-pub spec fn Regions.most_slots(self) -> Int { max(@most_cleared, @slots.size) }
 
 pub spec fn Regions.is_inside(self, layout: Layout) -> Bool {
   every slot in @slots { not slot.is_open() or layout.contains(slot.area()) }

@@ -117,10 +117,7 @@ pub type Shadow<D: Driver> {
   claim every pub method except [update, clear] {
     @slot_count() == max(old @slot_count(), @region_count())
   }
-  // So the most regions that were ever open limit the slots, and they limit the rest.
-  claim every pub method except [update] {
-    @most_slots() == max(old @most_slots(), @region_count())
-  }
+  // Those slots limit all else that's kept, apart from the blasts.
   claim every pub method {
     if (old self).is_small() { @is_small() }
   }
@@ -367,7 +364,7 @@ fn Shadow.defer(edit self, change: Change) {
   // A healthy driver has a handle for every open region, so nothing is deferred while it runs.
   require @phase is not :healthy
   claim if (old self).is_sound_but_for([change]) { @carries_on_from(old self) }
-  claim if (old self).is_small() and change.stays_below(@most_slots()) { @is_small() }
+  claim if (old self).is_small() and change.stays_below(@slot_count()) { @is_small() }
   claim @gains_on(old self, old @pace - 1)
 
   // A replay that hasn't begun will find this change in the record, unless it's superseded first.

@@ -154,22 +154,29 @@ internal spec fn Shadow.board_number(self) -> Int { @record.regions.board_number
 
 internal spec fn Shadow.slot_count(self) -> Int { @record.regions.slots.size }
 
-// A clear drops the record's slots, but a replay may still have calls for them.
-internal spec fn Shadow.most_slots(self) -> Int { @record.regions.most_slots() }
-
-// Whether all that the shadow keeps, apart from its blasts, is limited by the most slots that the
-// record has had. A new Shadow is small with any driver, and every call keeps it so.
+// Whether all that the shadow keeps, apart from its blasts, is limited by the record's slots. A new
+// Shadow is small with any driver, and every call keeps it so.
 internal spec fn Shadow.is_small(self) -> Bool { @is_small_but_for(0) }
 
 // The same, partway through a call, when the queue may have some extra changes.
 spec fn Shadow.is_small_but_for(self, extra: Int) -> Bool {
-  limit = @most_slots()
+  limit = @slot_count()
   waiting = @replay.calls_left + @queue.size
   @handles.size <= limit
     and @replay_handles.size <= limit
     and @replay.slots.size <= limit
     and waiting <= (if @phase is :replaying { 2 + 2 * limit + extra } else { 0 })
     and every change in @queue.items() { change.stays_below(limit) }
+}
+
+// Whether it will be small once an update's changes have been passed on. What comes before a clear
+// may be of any size.
+spec fn Shadow.is_small_after(self, changes: [Change]) -> Bool {
+  lasting_ones_stay_below(changes, @slot_count()) and if changes.has(:clear) {
+    @waiting_changes() == 0 and @replay.slots.size == 0
+  } else {
+    @is_small()
+  }
 }
 
 // Whether a replacement that was replaying has crashed, caught up, or gained by some calls.

@@ -85,7 +85,10 @@ fn Shadow.pass_on_update(edit self, changes: [Change]) fails Crash {
     @keeps_blasts_of(old self) and (fails or @is_sound())
   }
 
-  claim if (old self).is_small() and all_stay_below(changes, @most_slots()) { @is_small() }
+  claim if succeeds and lasting_ones_stay_below(changes, @slot_count()) {
+    if (old self).is_small() or changes.has(:clear) { @is_small() }
+  }
+
   claim if succeeds {
     @waiting_changes() == if changes.has(:clear) { 0 } else { old @waiting_changes() }
   }
@@ -110,7 +113,7 @@ fn Shadow.pass_on_unseen(edit self, changes: [Change]) fails Crash {
     @keeps_blasts_of(old self) and (fails or @is_sound())
   }
 
-  claim if (old self).is_small() and all_stay_below(changes, @most_slots()) { @is_small() }
+  claim if succeeds and (old self).is_small_after(changes) { @is_small() }
   claim if succeeds { @queue_size() == old @queue_size() }
 
   for done, change in changes {
@@ -119,7 +122,7 @@ fn Shadow.pass_on_unseen(edit self, changes: [Change]) fails Crash {
     }
 
     // One change leaves the queue for each that joins it.
-    invariant if (old self).is_small() and all_stay_below(changes, @most_slots()) { @is_small() }
+    invariant if (old self).is_small_after(changes) { @is_small_after(changes[done..]) }
     invariant @queue_size() == old @queue_size()
 
     if not @is_holding {

@@ -83,16 +83,19 @@ spec fn Record.keeps_others(self, before: Record, steps: [Step]) -> Bool {
     }
 }
 
-spec fn all_stay_below(changes: [Change], limit: Int) -> Bool {
-  every change in changes { change.stays_below(limit) }
+// Whether the changes that no clear follows open no slot at or above a limit.
+spec fn lasting_ones_stay_below(changes: [Change], limit: Int) -> Bool {
+  every at in 0..changes.size {
+    changes[at].stays_below(limit) or any later in at..changes.size { changes[later] is :clear }
+  }
 }
 
 // Whether a driver that has an earlier record would accept some changes, and then have this one.
 spec fn Record.is_reached(self, before: Record, changes: [Change]) -> Bool {
   leads_to(before.state(), changes, @state())
     and @regions.board_number == before.regions.board_number
-    and @regions.most_slots() >= before.regions.most_slots()
-    and all_stay_below(changes, @regions.most_slots())
+    and (changes.has(:clear) or @regions.slots.size >= before.regions.slots.size)
+    and lasting_ones_stay_below(changes, @regions.slots.size)
 }
 
 spec fn Plan.starts_from(self, record: Record) -> Bool { @record.is_reached(record, @changes) }

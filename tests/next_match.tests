@@ -63,6 +63,40 @@ test "an update after a clear copies just what it does on a new Shadow" (last: L
     == bytes_for_an_update(Shadow(Older { inner: SimulatedDriver() }))
 }
 
+const memory_limit = 1 << 20
+
+// Whether some more bytes fit within the limit while a shadow is kept.
+fn has_room<D: Driver>(bytes: Size, make: concurrent fn() -> Shadow<D>) -> Bool {
+  tasks.isolated(tasks.Limits { memory: memory_limit }, f: () => {
+    shadow = make()
+    List.filled(bytes, u8(0)).size + shadow.region_count() == bytes
+  }) catch tasks.StopReport { .. } {
+    false
+  }
+}
+
+fn room_beside<D: Driver>(make: concurrent fn() -> Shadow<D>) -> Size {
+  var fits: Size = 0, too_much: Size = memory_limit
+  while too_much - fits > 1 {
+    middle = (fits + too_much) / 2
+    if has_room(middle, make) { fits = middle } else { too_much = middle }
+  }
+
+  fits
+}
+
+test "once it's healthy after a clear, not a byte is kept for the last match" (last: LastMatch) {
+  set_time_limit(120s)
+  sim.allow_panics(40)  // Each try that doesn't fit counts as one.
+
+  // Its driver has as long a list of faults, and it's cleared too, but never opens a region.
+  no_match = LastMatch { ..last, regions: 0, late_opens: 0 }
+  room = room_beside(() => no_match.played(last.driver(4)))
+  expect has_room(room, () => last.played(last.driver(4)))
+  older_room = room_beside(() => no_match.played(Older { inner: last.driver(3) }))
+  expect has_room(older_room, () => last.played(Older { inner: last.driver(3) }))
+}
+
 test "a hundred cleared Shadows take about as much memory as a hundred new ones" {
   set_time_limit(120s)
   phase = each(Phase.all)
