@@ -16,8 +16,11 @@
 4. A handle works until the application closes it or clears the board, and never reaches another
    region. With several Shadows, that takes a different board number for each.
 5. Sending the board a command twice is the same as sending it once.
-6. The shadow's memory follows the open regions and the blasts that are still owed, and not the
-   number of calls or crashes. Once an update has reached the board, none is kept for its steps.
+6. The shadow's memory follows the most regions that were open at once since the last clear, and the
+   blasts that are still owed, and not the number of calls or crashes. So closing regions one by one
+   needn't free any, or speed up updates. Once it's healthy after a clear, neither it nor the
+   simulated board keeps any for the regions from before. Once an update has reached the board, none
+   is kept for its steps.
 7. A refused call changes nothing.
 8. A handle from a board with another number never reads, changes or closes a region of this one.
    It's refused just as a closed handle is, and never equals a handle of this board's.

@@ -110,6 +110,10 @@ and its `crash_count`, and blasts that it owes from an outage still sound. A cle
 replay. Unless the driver crashes or is still loading, it's on the board when it returns, along with
 the rest of its update.
 
+A clear also frees the last match's memory, in the Shadow and its simulated board. **Closing regions
+one by one doesn't.** Until the next clear, memory and the time that an update takes follow the most
+regions that were open at once. After a full board, that's up to about 700 KB, and 13 µs an update.
+
 **The crowd sees only whole pictures.** `board.picture()` returns the brightness, the layout and the
 lines that it sees, which are also `board.brightness`, `board.layout` and `board.lines()`. After a
 crash, the last picture stays up until a replacement has caught up with the application's changes.
@@ -167,8 +171,8 @@ may see the board go blank and fill in during a replay.
 ## How it recovers
 
 1. Each change goes into the record before it goes to the driver. A setting overwrites the last one,
-   and a closed region's slot is reused, so the record's size follows the most regions ever open at
-   once.
+   and a closed region's slot is reused, so the record's size follows the most regions open at once
+   since the last clear.
 2. After a crash, changes go only to the record, and horn blasts wait in a queue.
 3. The replacement holds the picture and resets the draft, so it doesn't matter how far the
    interrupted call got. It's sent a copy of the record as calls, and new changes queue behind
@@ -261,9 +265,9 @@ from:
 - During a replay, each call that isn't refused shortens the queue, unless the driver crashes. An
   update shortens it by at least the pace for each step, or empties it. After one that has a clear,
   no change is waiting and the picture has been released.
-- If at most n regions were ever open at once, even partway through an update, each of the shadow's
-  lists of regions or handles has at most n entries. Between calls, at most 2n + 2 changes are
-  waiting. A clear doesn't lower n, and blasts that are still owed have no limit.
+- If at most n regions were open at once since the last clear, even partway through an update, each
+  of the shadow's lists of regions or handles has at most n entries between calls, and at most
+  2n + 2 changes are waiting. Blasts that are still owed have no limit.
 
 **Of the simulated board and what it shows:**
 
@@ -297,6 +301,8 @@ calls.
 - That `==` on boards notices every difference, which the proof about two runs relies on.
 - That memory in bytes doesn't grow with the calls or the crashes, and that a long outage's blasts
   and an update's steps are freed once they've reached the board.
+- That a clear frees every byte of the last match, in the shadow and the simulated board, and that
+  later updates copy no more than on a new Shadow.
 - That the package acts like its untuned version, in tests/plain/, even in the middle of a recovery.
 
 The tests also compare a run with faults, a run without and a plain model. They try pairs of faults

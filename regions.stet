@@ -108,10 +108,9 @@ pub fn Regions.new(board_number: BoardNumber = 0) -> Regions {
   Regions { board_number, next_serial: board_number }
 }
 
-// Closes every region. Their handles find nothing from then on.
+// Closes every region, and frees their memory. Their handles find nothing from then on.
 pub fn Regions.clear(edit self) {
-  @slots.clear()
-  @vacant_slots.clear()
+  (@slots, @vacant_slots) = ([], [])
   @covered.fill(0)
 }
 

@@ -65,8 +65,6 @@ pub fn Replay.begin(edit self, layout: Layout, brightness: Brightness, live: Reg
     2 + live.count() + @slots.count(slot => slot.is_open() and slot.content is not :blank)
 }
 
-pub fn Replay.abandon(edit self) { @calls_left = 0 }
-
 pub inline fn Replay.next(edit self) -> Change? {
   claim if result is some(change) {
     old @remaining() == [change] + @remaining()

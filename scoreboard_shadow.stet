@@ -407,7 +407,7 @@ inline fn Shadow.deliver(edit self, change: Change) fails Crash {
     :add(slot, points) => _ = @driver.add(@replay_handle(slot), points)
     :clear => {
       clear_board(edit @driver, @replay_handles)
-      @replay_handles.clear()
+      @replay_handles = []
     }
   } catch Refusal(refusal) {
     wrongly_refused(refusal)
@@ -492,19 +492,17 @@ fn wrongly_refused(refusal: Refusal) -> never {
   panic("the driver refused a call that the board's rules allow: {refusal}")
 }
 
-// Forgets the changes that were meant for the crashed driver, since the record has their effect.
+// Forgets the changes that were meant for the crashed driver, since the record has their effect. It
+// frees the handles too, so that a clear during the outage has only the record left to free.
 fn Shadow.lose_driver(edit self) {
   @phase = :starting
   @crash_count += 1
-  @handles.clear()
-  @replay_handles.clear()
+  (@handles, @replay_handles) = ([], [])
   @drop_waiting_changes()
 }
 
-fn Shadow.drop_waiting_changes(edit self) {
-  @replay.abandon()
-  @queue.clear()
-}
+// This frees their memory too, which `clear()` on a list wouldn't.
+fn Shadow.drop_waiting_changes(edit self) { (@replay, @queue) = (Replay(), Deque()) }
 
 fn Shadow.continue_recovery(edit self) {
   claim if (old self).is_sound() { @carries_on_from(old self) }

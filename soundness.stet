@@ -172,11 +172,12 @@ spec fn Shadow.is_small_but_for(self, extra: Int) -> Bool {
 // Whether it will be small once an update's changes have been passed on. What comes before a clear
 // may be of any size.
 spec fn Shadow.is_small_after(self, changes: [Change]) -> Bool {
-  lasting_ones_stay_below(changes, @slot_count()) and if changes.has(:clear) {
-    @waiting_changes() == 0 and @replay.slots.size == 0
-  } else {
-    @is_small()
-  }
+  lasting_ones_stay_below(changes, @slot_count())
+    and if changes.has(:clear) {
+      @waiting_changes() == 0 and @replay.slots.size == 0
+    } else {
+      @is_small()
+    }
 }
 
 // Whether a replacement that was replaying has crashed, caught up, or gained by some calls.

@@ -93,18 +93,16 @@ fn Shadow.pass_on_update(edit self, changes: [Change]) fails Crash {
     @waiting_changes() == if changes.has(:clear) { 0 } else { old @waiting_changes() }
   }
 
-  if @waiting_changes() > 0 and changes.find(:clear) is some(first) {
-    proof state.skips_to_clear(
-      @sent,
-      @pending() + changes[..first],
-      changes[first..],
-      @record.state(),
-    )
-    @drop_waiting_changes()
-    @pass_on_unseen(changes[first..])
-  } else {
-    @pass_on_unseen(changes)
-  }
+  first_clear = changes.find(:clear) else return @pass_on_unseen(changes)
+  proof state.skips_to_clear(
+    @sent,
+    @pending() + changes[..first_clear],
+    changes[first_clear..],
+    @record.state(),
+  )
+  skipped = if @waiting_changes() > 0 { first_clear } else { 0 }
+  @drop_waiting_changes()
+  @pass_on_unseen(changes[skipped..])
 }
 
 fn Shadow.pass_on_unseen(edit self, changes: [Change]) fails Crash {

@@ -87,14 +87,13 @@ fn room_beside<D: Driver>(make: concurrent fn() -> Shadow<D>) -> Size {
 
 test "once it's healthy after a clear, not a byte is kept for the last match" (last: LastMatch) {
   set_time_limit(120s)
-  sim.allow_panics(40)  // Each try that doesn't fit counts as one.
+  sim.allow_panics(20)  // Each try that doesn't fit counts as one.
 
-  // Its driver has as long a list of faults, and it's cleared too, but never opens a region.
+  // This one opens no region before its clear, and none of its driver's faults comes due.
   no_match = LastMatch { ..last, regions: 0, late_opens: 0 }
-  room = room_beside(() => no_match.played(last.driver(4)))
+  room = room_beside(() => no_match.played(last.driver(1000)))
   expect has_room(room, () => last.played(last.driver(4)))
-  older_room = room_beside(() => no_match.played(Older { inner: last.driver(3) }))
-  expect has_room(older_room, () => last.played(Older { inner: last.driver(3) }))
+  expect has_room(room, () => last.played(Older { inner: last.driver(3) }))
 }
 
 test "a hundred cleared Shadows take about as much memory as a hundred new ones" {
