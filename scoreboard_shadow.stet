@@ -17,6 +17,7 @@ part soundness, update, proofs/update
 
 import ./display
 import ./driver { Crash, Driver, Horn, Settings }
+import ./handles { Handles }
 import ./regions { Regions }
 import ./replay { Change, Replay }
 import ./state { State, leads_to }
@@ -63,10 +64,10 @@ pub type Shadow<D: Driver> {
   internal readonly record: Record,
   // The current driver's handle for each open slot of the record. It's empty unless the driver is
   // healthy, so the search for a handle also tests the phase.
-  handles: List<D.Handle?> = [],
+  handles: Handles<D.Handle> = Handles(),
   // The same, during a replay. It changes as the queue drains, so a queued change finds the region
   // that had the slot when the change was made, and a clear finds those that the driver has open.
-  replay_handles: List<D.Handle?> = [],
+  replay_handles: Handles<D.Handle> = Handles(),
   replay: Replay = Replay(),
   // Whether the current driver has been told to hold the picture, and not yet to release it.
   is_holding: Bool = false,
@@ -82,7 +83,7 @@ pub type Shadow<D: Driver> {
   sent: ProofOnly<State> = proof_only(state.after_reset(0)),
 }
   // No handle of a crashed or half-restored driver is used to pass a call straight through.
-  claim @phase is :healthy or @handles.is_empty()
+  claim @phase is :healthy or @handles.by_slot.is_empty()
   // The picture is held all through a replay's calls, and never once the driver is healthy.
   claim @replay.calls_left == 0 or @is_holding
   claim @phase is not :healthy or not @is_holding
@@ -180,9 +181,7 @@ pub fn Shadow.open(edit self, area: Area) -> Region fails Refusal {
   region = @record.regions.open(area, @record.layout)
   proof can_pass_on(old self, :open(region.slot, area), @record)
   if @phase is :healthy {
-    keep_handle(edit @handles, region.slot, allowed(() => @driver.open(area))) catch Crash {} {
-      @lose_driver()
-    }
+    @handles.open(region.slot, allowed(() => @driver.open(area))) catch Crash {} { @lose_driver() }
   } else {
     @defer(:open(region.slot, area))
   }
@@ -201,8 +200,8 @@ pub fn Shadow.close(edit self, region: Region) fails Refusal {
 
   @record.regions.close(region)
   proof can_pass_on(old self, :close(region.slot), @record)
-  handle = @handle_for(region) else return @defer(:close(region.slot))
-  @handles[region.slot] = none
+  handle = @handles.by_slot.get(region.slot) else return @defer(:close(region.slot))
+  @handles.close(region.slot)
   allowed(() => @driver.close(handle)) catch Crash {} { @lose_driver() }
 }
 
@@ -216,7 +215,7 @@ pub inline fn Shadow.show(edit self, region: Region, content: Content) fails Ref
 
   @record.regions.show(region, content)
   proof can_pass_on(old self, :show(region.slot, content), @record)
-  handle = @handle_for(region) else return @defer(:show(region.slot, content))
+  handle = @handles.by_slot.get(region.slot) else return @defer(:show(region.slot, content))
   allowed(() => @driver.show(handle, content)) catch Crash {} { @lose_driver() }
 }
 
@@ -249,7 +248,7 @@ pub inline fn Shadow.add(edit self, region: Region, points: Int) -> Int fails Re
 
   total = @record.regions.add(region, points)
   proof can_pass_on(old self, :add(region.slot, points), @record)
-  if @handle_for(region) is some(handle) {
+  if @handles.by_slot.get(region.slot) is some(handle) {
     _ = allowed(() => @driver.add(handle, points)) catch Crash {} { @lose_driver() }
   } else {
     @defer(:add(region.slot, points))
@@ -326,7 +325,7 @@ pub inline fn Shadow.content(edit self, region: Region) -> Content fails Refusal
   }
 
   content = @record.regions.content(region)
-  if @handle_for(region) is some(handle) {
+  if @handles.by_slot.get(region.slot) is some(handle) {
     _ = @driver.content(handle) catch problem {
       // A refusal is ignored like any other answer, since it leaves nothing undone on the board.
       if problem is Crash {} { @lose_driver() }
@@ -354,12 +353,6 @@ pub fn Shadow.queue_size(self) -> Int { @waiting_changes() + @blasts.size }
 
 fn Shadow.waiting_changes(self) -> Int { @replay.calls_left + @queue.size }
 
-inline fn Shadow.handle_for(self, region: Region) -> D.Handle? { try @handles.get(region.slot) }
-
-inline fn Shadow.replay_handle(self, slot: Size) -> D.Handle {
-  @replay_handles[slot] else panic("a region is opened in the driver before it's used there")
-}
-
 fn Shadow.defer(edit self, change: Change) {
   // A healthy driver has a handle for every open region, so nothing is deferred while it runs.
   require @phase is not :healthy
@@ -385,8 +378,8 @@ inline fn Shadow.deliver(edit self, change: Change) fails Crash {
   })
 
   claim @driver.board_horn() == old @driver.board_horn()
-  claim @replay_handles.size <= old @replay_handles.size
-    or change is :open(slot, _) and @replay_handles.size == slot + 1
+  claim @replay_handles.by_slot.size <= old @replay_handles.by_slot.size
+    or change is :open(slot, _) and @replay_handles.by_slot.size == slot + 1
   claim if mirrors(old @driver, old @replay_handles, old @sent)
       and (old @sent).allows(change)
       and succeeds {
@@ -398,16 +391,16 @@ inline fn Shadow.deliver(edit self, change: Change) fails Crash {
   match change {
     :set_brightness(level) => @driver.set_brightness(level)
     :set_layout(layout) => @driver.set_layout(layout)
-    :open(slot, area) => keep_handle(edit @replay_handles, slot, @driver.open(area))
+    :open(slot, area) => @replay_handles.open(slot, @driver.open(area))
     :close(slot) => {
-      @driver.close(@replay_handle(slot))
-      @replay_handles[slot] = none
+      @driver.close(@replay_handles.by_slot[slot])
+      @replay_handles.close(slot)
     }
-    :show(slot, content) => @driver.show(@replay_handle(slot), content)
-    :add(slot, points) => _ = @driver.add(@replay_handle(slot), points)
+    :show(slot, content) => @driver.show(@replay_handles.by_slot[slot], content)
+    :add(slot, points) => _ = @driver.add(@replay_handles.by_slot[slot], points)
     :clear => {
       clear_board(edit @driver, @replay_handles)
-      @replay_handles = []
+      @replay_handles = Handles()
     }
   } catch Refusal(refusal) {
     wrongly_refused(refusal)
@@ -418,7 +411,7 @@ inline fn Shadow.deliver(edit self, change: Change) fails Crash {
 
 // A driver has no call for a clear. The closes come first, since a region may be outside the
 // default layout.
-fn clear_board<D: Driver>(edit current: D, handles: [D.Handle?]) fails Crash | Refusal {
+fn clear_board<D: Driver>(edit current: D, handles: Handles<D.Handle>) fails Crash | Refusal {
   claim current.board_horn() == (old current).board_horn()
   claim if has_just(old current, handles, from: 0) {
     fails Crash
@@ -427,14 +420,14 @@ fn clear_board<D: Driver>(edit current: D, handles: [D.Handle?]) fails Crash | R
         and current.is_picture_held() == (old current).is_picture_held()
   }
 
-  for done, handle in handles {
+  for slot, handle in handles.by_slot {
     invariant current.board_horn() == (old current).board_horn()
     invariant if has_just(old current, handles, from: 0) {
-      has_just(current, handles, from: done)
+      has_just(current, handles, from: slot)
         and current.is_picture_held() == (old current).is_picture_held()
     }
 
-    if handle is some(open) { current.close(open) }
+    if handles.is_open[slot] { current.close(handle) }
   }
 
   current.set_layout(display.default_layout)
@@ -466,21 +459,6 @@ fn Shadow.take_cue(edit self) -> Int {
   @last_cue
 }
 
-inline fn keep_handle<Handle: Plain>(edit handles: List<Handle?>, slot: Size, handle: Handle) {
-  claim handles.size == max(old handles.size, slot + 1) and identical(handles[slot], some(handle))
-  claim every other in 0..handles.size {
-    other == slot
-      or if other < old handles.size {
-        identical(handles[other], (old handles)[other])
-      } else {
-        handles[other] is none
-      }
-  }
-
-  while handles.size <= slot { handles.push(none) }
-  handles[slot] = handle
-}
-
 // Makes a call of the driver's that the record has already accepted.
 inline fn allowed<T>(call: fn() -> T fails Crash | Refusal) -> T fails Crash {
   call() catch Refusal(refusal) { wrongly_refused(refusal) }
@@ -497,7 +475,7 @@ fn wrongly_refused(refusal: Refusal) -> never {
 fn Shadow.lose_driver(edit self) {
   @phase = :starting
   @crash_count += 1
-  (@handles, @replay_handles) = ([], [])
+  (@handles, @replay_handles) = (Handles(), Handles())
   @drop_waiting_changes()
 }
 

@@ -42,34 +42,34 @@ spec fn Shadow.pending(self) -> [Change] { @replay.remaining() + @queue.items() 
 
 // Whether a driver is running, and its board is set just as the state says. Just the open slots
 // have handles.
-internal spec fn mirrors<D: Driver>(driver: D, handles: [D.Handle?], state: State) -> Bool {
+internal spec fn mirrors<D: Driver>(driver: D, handles: Handles<D.Handle>, state: State) -> Bool {
   driver.board_settings() == Settings { brightness: state.brightness, layout: state.layout }
     and has_just(driver, handles, from: 0)
     and (every slot in 0..state.slots.size {
-      if state.slots[slot] is some(open) {
-        slot < handles.size
-          and handles[slot] is some(handle)
-          and driver.board_region(handle) == open
-      }
+      if state.slots[slot] is some(open) { region_in(driver, handles, slot) == open }
     })
-    and every slot in 0..handles.size { handles[slot] is none or state.at(slot) is not none }
+    and every slot in 0..handles.by_slot.size { handles.has(slot) == (state.at(slot) is not none) }
 }
 
 // Whether a driver is running, each handle from some slot on has a region of its own, and the board
 // has no other region.
-spec fn has_just<D: Driver>(driver: D, handles: [D.Handle?], from: Size) -> Bool {
+spec fn has_just<D: Driver>(driver: D, handles: Handles<D.Handle>, from: Size) -> Bool {
+  slot_count = handles.by_slot.size
   driver.board_settings() is not none
-    and (every slot in from..handles.size {
-      if handles[slot] is some(handle) { driver.board_region(handle) is not none }
+    and (every slot in from..slot_count {
+      if handles.has(slot) { driver.board_region(handles.by_slot[slot]) is not none }
     })
-    and (every i in from..handles.size {
-      every j in from..handles.size {
-        i == j or handles[i] is none or not identical(handles[i], handles[j])
+    and (every i in from..slot_count {
+      every j in from..slot_count {
+        if i != j and handles.has(i) and handles.has(j) {
+          not identical(handles.by_slot[i], handles.by_slot[j])
+        }
       }
     })
     and every handle: D.Handle {
-      driver.board_region(handle) is none
-        or any slot in from..handles.size { identical(handles[slot], some(handle)) }
+      driver.board_region(handle) is none or any slot in from..slot_count {
+        handles.has(slot) and identical(handles.by_slot[slot], handle)
+      }
     }
 }
 
@@ -122,7 +122,7 @@ proof fn can_pass_on<D: Driver>(before: Shadow<D>, change: Change, record: Recor
 }
 
 // Whether there's a handle for a change, and the driver has claimed that it won't refuse it.
-spec fn accepts<D: Driver>(current: D, handles: [D.Handle?], change: Change) -> Bool {
+spec fn accepts<D: Driver>(current: D, handles: Handles<D.Handle>, change: Change) -> Bool {
   current.board_settings() is not none and match change {
     :set_brightness(_) => true
     :set_layout(layout) => driver.all_fit_in(current, layout)
@@ -136,15 +136,20 @@ spec fn accepts<D: Driver>(current: D, handles: [D.Handle?], change: Change) -> 
   }
 }
 
-spec fn region_in<D: Driver>(current: D, handles: [D.Handle?], slot: Size) -> display.OpenRegion? {
-  if slot < handles.size and handles[slot] is some(handle) {
-    current.board_region(handle)
-  } else {
-    none
-  }
+spec fn region_in<D: Driver>(
+  current: D,
+  handles: Handles<D.Handle>,
+  slot: Size,
+) -> display.OpenRegion? {
+  if handles.has(slot) { current.board_region(handles.by_slot[slot]) } else { none }
 }
 
-proof fn mirror_accepts<D: Driver>(current: D, handles: [D.Handle?], state: State, change: Change) {
+proof fn mirror_accepts<D: Driver>(
+  current: D,
+  handles: Handles<D.Handle>,
+  state: State,
+  change: Change,
+) {
   claim if mirrors(current, handles, state) and state.allows(change) {
     accepts(current, handles, change)
   }
@@ -162,8 +167,8 @@ internal spec fn Shadow.is_small(self) -> Bool { @is_small_but_for(0) }
 spec fn Shadow.is_small_but_for(self, extra: Int) -> Bool {
   limit = @slot_count()
   waiting = @replay.calls_left + @queue.size
-  @handles.size <= limit
-    and @replay_handles.size <= limit
+  @handles.by_slot.size <= limit
+    and @replay_handles.by_slot.size <= limit
     and @replay.slots.size <= limit
     and waiting <= (if @phase is :replaying { 2 + 2 * limit + extra } else { 0 })
     and every change in @queue.items() { change.stays_below(limit) }

@@ -73,7 +73,7 @@ fn calls_for_update(pace: Pace, steps: Size, blasts: Size) -> Pace {
 // both phases. Unless it crashes, it's healthy again before the update returns.
 fn Shadow.fall_behind(edit self) {
   swap(edit @handles, edit @replay_handles)
-  @handles.clear()
+  @handles = Handles()
   @sent = proof_only(@record.state())
   @phase = :replaying
 }
