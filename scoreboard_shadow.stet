@@ -84,6 +84,9 @@ pub type Shadow<D: Driver> {
 }
   // No handle of a crashed or half-restored driver is used to pass a call straight through.
   claim @phase is :healthy or @handles.by_slot.is_empty()
+  // Nothing is kept from a crashed driver's replay.
+  claim @phase is :replaying or @replay_handles.by_slot.is_empty()
+  claim @phase is not :starting or @replay.slots.is_empty()
   // The picture is held all through a replay's calls, and never once the driver is healthy.
   claim @replay.calls_left == 0 or @is_holding
   claim @phase is not :healthy or not @is_holding
@@ -366,10 +369,13 @@ fn Shadow.defer(edit self, change: Change) {
 }
 
 inline fn Shadow.deliver_next(edit self) fails Crash {
+  proved require @phase is :replaying
+
   @deliver(@replay.next() else @queue.pop_front() else panic("no change is waiting"))
 }
 
 inline fn Shadow.deliver(edit self, change: Change) fails Crash {
+  proved require @phase is :replaying
   claim identical(self, Shadow {
     ..old self,
     driver: @driver,
@@ -473,10 +479,10 @@ fn wrongly_refused(refusal: Refusal) -> never {
 // Forgets the changes that were meant for the crashed driver, since the record has their effect. It
 // frees the handles too, so that a clear during the outage has only the record left to free.
 fn Shadow.lose_driver(edit self) {
+  @drop_waiting_changes()
   @phase = :starting
   @crash_count += 1
   (@handles, @replay_handles) = (Handles(), Handles())
-  @drop_waiting_changes()
 }
 
 // This frees their memory too, which `clear()` on a list wouldn't.
@@ -520,6 +526,7 @@ fn Shadow.drain_queue(edit self, calls: Pace) fails Crash {
   }
 
   claim @crash_count == old @crash_count and (fails or @gains_on(old self, calls))
+  claim if succeeds and old @waiting_changes() == 0 { @waiting_changes() == 0 and not @is_holding }
 
   changes = min(calls, @waiting_changes())
   for done in 0..changes {

@@ -53,7 +53,7 @@ internal spec fn mirrors<D: Driver>(driver: D, handles: Handles<D.Handle>, state
 
 // Whether a driver is running, each handle from some slot on has a region of its own, and the board
 // has no other region.
-spec fn has_just<D: Driver>(driver: D, handles: Handles<D.Handle>, from: Size) -> Bool {
+spec fn has_just<D: Driver>(driver: D, handles: Handles<D.Handle>, from: Int) -> Bool {
   slot_count = handles.by_slot.size
   driver.board_settings() is not none
     and (every slot in from..slot_count {
@@ -139,7 +139,7 @@ spec fn accepts<D: Driver>(current: D, handles: Handles<D.Handle>, change: Chang
 spec fn region_in<D: Driver>(
   current: D,
   handles: Handles<D.Handle>,
-  slot: Size,
+  slot: Int,
 ) -> display.OpenRegion? {
   if handles.has(slot) { current.board_region(handles.by_slot[slot]) } else { none }
 }

@@ -72,8 +72,9 @@ fn calls_for_update(pace: Pace, steps: Size, blasts: Size) -> Pace {
 // Treats a healthy driver as one at the end of its replay, so that an update takes the same path in
 // both phases. Unless it crashes, it's healthy again before the update returns.
 fn Shadow.fall_behind(edit self) {
+  proved require @phase is :healthy
+
   swap(edit @handles, edit @replay_handles)
-  @handles = Handles()
   @sent = proof_only(@record.state())
   @phase = :replaying
 }
@@ -135,7 +136,7 @@ fn Shadow.pass_on_unseen(edit self, changes: [Change]) fails Crash {
 // Queues a change and delivers the oldest, so the queue never needs room for a whole update.
 inline fn Shadow.push_through_queue(edit self, change: Change) fails Crash {
   // The crowd never sees part of an update.
-  proved require @is_holding
+  proved require @phase is :replaying and @is_holding
 
   @queue.push_back(change)
   @deliver_next()
