@@ -427,7 +427,6 @@ fn clear_board<D: Driver>(edit current: D, handles: Handles<D.Handle>) fails Cra
   }
 
   for slot, handle in handles.by_slot {
-    invariant current.board_horn() == (old current).board_horn()
     invariant if has_just(old current, handles, from: 0) {
       has_just(current, handles, from: slot)
         and current.is_picture_held() == (old current).is_picture_held()

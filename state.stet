@@ -84,6 +84,7 @@ pub proof fn leads_further(start: State, changes: [Change], goal: State, next: C
     leads_to(start, changes + [next], goal.after(next))
   }
 
+  // It's the case of one more change.
   leads_on(start, changes, goal, [next], goal.after(next))
 }
 

@@ -171,7 +171,6 @@ fn Plan.new(record: Record, steps: [Step]) -> Plan fails RefusedStep {
 
     // The changes so far would take a driver from the old record to the plan's.
     invariant plan.starts_from(record) and plan.blasts == tones_of(steps[..index])
-    invariant plan.changes.has(:clear) == steps[..index].has(:clear)
 
     proof first_refusal_stands(record, steps, index + 1)
     spec before = plan
