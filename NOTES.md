@@ -1,9 +1,7 @@
 # Notes
 
 ## Open questions
-- Should a clear drop the blasts that are still owed from the last match? Its ticket wants "nothing
-  left over", but doesn't name rule 3, which says that no blast is lost. So they're kept, and after
-  an outage the last match's horn may sound over the next match's picture.
+None.
 
 ## Rules that must always hold
 1. The application can't tell that the driver crashed. Whatever its board number, and whatever the
@@ -11,8 +9,10 @@
    faults. A query gives what the application last left, in every phase.
 2. Once recovery ends, the board is just as it would be after a run without faults.
 3. No goal is lost or counted twice, and no horn blast is lost, repeated or out of order, however
-   many replacements die. There's one exception. If a crash interrupts a blast, and someone else uses
-   its cue before it's sent again, that one blast may be lost. It's never repeated.
+   many replacements die. Blasts that are owed at a clear still sound. For that, the board has to
+   keep its cue through a crash, and nobody else may use a cue while the shadow takes its driver to
+   be running. There's one more exception. If a crash interrupts a blast, and someone else uses its
+   cue before it's sent again, that one blast may be lost. It's never repeated.
 4. A handle works until the application closes it or clears the board, and never reaches another
    region. With several Shadows, that takes a different board number for each.
 5. Sending the board a command twice is the same as sending it once.

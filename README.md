@@ -153,7 +153,7 @@ stopped. Its `start` has to reset the board, and it has to accept all that the t
 The shadow panics if it refuses such a change. A healthy driver is asked each query, but only to see
 that it's still there, so its answer or refusal is ignored. Its board has to keep the horn's last
 cue through a crash, or an interrupted blast may sound twice. Nothing else may use up a cue while
-the driver is running, or a blast will be lost.
+the shadow takes the driver to be running, or a blast will be lost.
 
 To show only whole pictures, a driver has to add all three of these, and each has to be safe to
 repeat. Its board has to keep a held picture up through a crash.
