@@ -1,7 +1,10 @@
 # Notes
 
 ## Open questions
-None.
+- Is an update that itself starts the replacement "during a replay"? It's taken to be, since with
+  only one pace it could still freeze a board that single calls would put right.
+- Is a driver's refusal of a query one of the answers that rule 1 covers? It's taken to be, and is
+  ignored, since a panic only while the driver is healthy would give a crash away.
 
 ## Rules that must always hold
 1. The application can't tell that the driver crashed. Whatever its board number, and whatever the

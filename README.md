@@ -106,13 +106,14 @@ fn main() {
 
 Every handle from before a clear is refused from then on. That includes one from an earlier step of
 the same update, which is still returned. The Shadow keeps its driver, its pace, its board number
-and its `crash_count`, and blasts that it owes from an outage still sound. A clear doesn't wait for a
-replay. Unless the driver crashes or is still loading, it's on the board when it returns, along with
-the rest of its update.
+and its `crash_count`, and blasts that it owes from an outage still sound. A clear doesn't wait for
+a replay. Unless the driver crashes or is still loading, it's on the board when it returns, along
+with the rest of its update.
 
 A clear also frees the last match's memory, in the Shadow and its simulated board. **Closing regions
 one by one doesn't.** Until the next clear, memory and the time that an update takes follow the most
-regions that were open at once. After a full board, that's up to about 700 KB, and 13 µs an update.
+regions that were open at once. After a full board, an update takes about 13 µs, and the two keep
+about 0.5 MB, or more if it was replayed, where new ones take 12 KB.
 
 **The crowd sees only whole pictures.** `board.picture()` returns the brightness, the layout and the
 lines that it sees, which are also `board.brightness`, `board.layout` and `board.lines()`. After a
@@ -238,8 +239,8 @@ from:
 
 - Whenever `phase` is `:healthy`, the board has the record's brightness, layout and regions, and no
   other region, and its picture isn't held.
-- That's also so when a clear, or an update that has one, returns, if the driver was running or
-  replaying and hasn't crashed.
+- The same is true when a clear returns, or an update that has one, unless `phase` was `:starting`
+  or the driver crashed during it.
 - The crowd hears the blasts that were asked for, once each and in order, and has heard them all
   whenever `phase` is `:healthy`. It hears none of a refused update's.
 
@@ -264,7 +265,7 @@ from:
   blast is sent while a change is still waiting.
 - During a replay, each call that isn't refused shortens the queue, unless the driver crashes. An
   update shortens it by at least the pace for each step, or empties it. After one that has a clear,
-  no change is waiting and the picture has been released.
+  no change is waiting.
 - If at most n regions were open at once since the last clear, even partway through an update, each
   of the shadow's lists of regions or handles has at most n entries between calls, and at most
   2n + 2 changes are waiting. Blasts that are still owed have no limit.
@@ -293,6 +294,9 @@ calls.
 - That, garbage aside, the crowd sees only the pictures of a run without faults, in their order, and
   hears an update's blasts only once it can see all of it. One test looks after every driver call.
 - That a clear keeps `crash_count`.
+- That an update gains at least as much on a replay as a single call for each step would. Also that
+  an update or a clear which starts the replacement gains on its replay as a later one does.
+- That a query reaches a healthy driver, and notices if it has died.
 - That a replay takes as many calls as this page says, and that the shadow keeps starting drivers
   that die before it ends.
 - That the simulated driver's faults strike when they should, and spoil what they should.
