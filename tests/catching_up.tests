@@ -31,6 +31,29 @@ test "an update shortens the queue by the pace for each step, and an empty one c
   expect numbers_on(shadow.driver.board) == List.filled(200, 0) and shadow.driver.board.blasts == []
 }
 
+test "an update that starts the replacement gains the pace for each step" {
+  var (shadow, regions) = the_200.crashed(:before_command, 2)
+  var steps = regions[..50].map(region => Step.add(region, 1))
+  has_goal = each(false, true)
+  if has_goal { steps.push(:sound_horn(:goal)) }
+  _ = shadow.update(steps)
+  expect shadow.phase == :replaying and shadow.queue_size() == if has_goal { 300 } else { 302 }
+}
+
+test "an update asks a loading replacement once, and queues nothing until it's ready" {
+  fault = Fault { ..the_200.next_call_fault(:before_command), loading_polls: 3 }
+  var shadow = Shadow(SimulatedDriver([fault]), pace: 2)
+  steps = the_200.fill(edit shadow)[..50].map(region => Step.add(region, 1))
+  expect not shadow.poll()
+  for total in 1..=3 {
+    expect shadow.update(steps).totals == List.filled(50, total)
+    expect shadow.phase == :starting and shadow.queue_size() == 0
+  }
+
+  expect shadow.update(steps).totals == List.filled(50, 4)
+  expect shadow.queue_size() == 302
+}
+
 type Few = Int where 1 <= it <= 30
 type SmallPace = Int where 2 <= it <= 9
 

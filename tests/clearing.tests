@@ -1,10 +1,10 @@
 // Clears a small, dimmed board that shows two scores and a name.
 
-import scoreboard_shadow { Layout, Pace, RefusedStep, Region, Shadow, Step }
+import scoreboard_shadow { Layout, Pace, RefusedStep, Region, Shadow, Step, Tone }
 import ../board { Board, Picture }
 import ../driver { Driver }
 import ../simulation { Fault, FaultKind, SimulatedDriver }
-import ./grids { full_board, the_200 }
+import ./grids { full_board, numbers_on, the_200 }
 import ./updates { at, finish_recovery, open_with, text }
 
 // The startup, the layout, the brightness, and two calls for each of three regions.
@@ -189,4 +189,48 @@ test "so is the next match's page, and the last match's goal is still heard" {
   expect shadow.driver.board.lines() == ["  0     "] and shadow.driver.board.brightness == 100
   finish_recovery(edit shadow)
   expect shadow.driver.board.blasts == [:goal]
+}
+
+test "a clear ends a replay at once, but the blasts that are owed keep to the pace" {
+  var (shadow, _) = the_200.crashed(:wild_writes, 2)
+  for _ in 0..10 { shadow.sound_horn(:goal) }
+  expect shadow.queue_size() == 392
+
+  shadow.clear()
+  expect shadow.driver.board.picture() == fresh_picture()
+  expect shadow.driver.board.blasts == [:goal, :goal]
+  expect shadow.phase == :replaying and shadow.queue_size() == 8
+  for _ in 0..3 { expect not shadow.poll() }
+  expect shadow.poll() and shadow.driver.board.blasts == List.filled(10, Tone.goal)
+}
+
+test "an update that clears twice during a replay leaves just what follows the second clear" {
+  var (shadow, _) = the_200.crashed(:wild_writes, 2)
+  expect not shadow.poll() and shadow.phase == :replaying
+  handles = shadow.update([
+    :clear,
+    :open(at(0, 0, 3), :number(7)),
+    :clear,
+    :open(at(0, 4, 3), :number(9)),
+  ]).handles
+
+  expect handles.size == 2 and shadow.phase == :healthy
+  expect shadow.driver.board.picture() == fresh_picture("      9")
+  expect shadow.add(handles[0], 1) fails :unknown_region
+  expect shadow.add(handles[1], 1) == 10
+}
+
+test "a refused update's clear drops nothing of a replay, and its blast is never heard" {
+  var (shadow, _) = the_200.crashed(:before_command, 2)
+  var other = Shadow(SimulatedDriver(), board_number: 1)
+  foreign = set_up(edit other)
+  expect not shadow.poll() and shadow.queue_size() == 400
+  expect shadow.update([:sound_horn(:goal), :add(foreign, 1), :clear]) fails RefusedStep {
+    index: 1,
+    reason: :unknown_region,
+  }
+
+  expect shadow.queue_size() == 400
+  finish_recovery(edit shadow)
+  expect numbers_on(shadow.driver.board) == List.filled(200, 0) and shadow.driver.board.blasts == []
 }

@@ -1,9 +1,10 @@
 // Puts the shadow in front of a driver that a user might write, to see just what it's sent.
 
-import scoreboard_shadow { Area, Brightness, Content, Layout, Refusal, Shadow, Tone }
+import scoreboard_shadow { Area, Brightness, Content, Layout, Refusal, Region, Shadow, Tone }
 import sim
 import tasks
 import ../driver { Crash, Driver, Startup }
+import ./updates { at, open_with }
 
 // It lists its calls, crashes on the one at crash_at, and names a region by the call that opened
 // it. Its answers are fixed, so that a test can tell them from the record's.
@@ -11,6 +12,7 @@ type Spy {
   calls: List<Text> = [],
   queries: List<Text> = [],
   crash_at: Int? = none,
+  dies_at_first_poll: Bool = false,
   refuses_layouts: Bool = false,
   refuses_opens: Bool = false,
   refuses_queries: Bool = false,
@@ -57,6 +59,7 @@ Spy is Driver {
 
   fn brightness(edit self) -> Brightness fails Crash {
     @queries.push("brightness")
+    if @dies_at_first_poll and @queries.size == 1 { fail Crash {} }
     77
   }
 
@@ -70,6 +73,33 @@ Spy is Driver {
     if @refuses_queries { fail Refusal.unknown_region }
     :number(77)
   }
+}
+
+// A Spy that can hold a picture.
+type HoldingSpy { spy: Spy }
+
+HoldingSpy is Driver {
+  Handle = Int
+
+  fn start_behind_picture(edit self) -> Startup {
+    @spy.note("start behind the picture")
+    :ready(0)
+  }
+
+  fn hold_picture(edit self) { @spy.note("hold") }
+  fn release_picture(edit self) { @spy.note("release") }
+
+  fn start(edit self) -> Startup { @spy.start() }
+  fn set_brightness(edit self, level: Brightness) { @spy.set_brightness(level) }
+  fn set_layout(edit self, layout: Layout) { @spy.set_layout(layout) }
+  fn open(edit self, area: Area) -> Int { @spy.open(area) }
+  fn close(edit self, handle: Int) { @spy.close(handle) }
+  fn show(edit self, handle: Int, content: Content) { @spy.show(handle, content) }
+  fn add(edit self, handle: Int, points: Int) -> Int { @spy.add(handle, points) }
+  fn sound_horn(edit self, cue: Int, tone: Tone) { @spy.sound_horn(cue, tone) }
+  fn brightness(edit self) -> Brightness { @spy.brightness() }
+  fn layout(edit self) -> Layout { @spy.layout() }
+  fn content(edit self, handle: Int) -> Content { @spy.content(handle) }
 }
 
 test "a healthy driver is asked each query, but the record answers it" {
@@ -132,6 +162,27 @@ test "a clear closes what a replay has opened, and the rest of the last match is
     "layout 8x32",
     "brightness 100",
   ]
+}
+
+// Returns the calls that the driver is sent for an update that adds 1 to a 2, and then clears.
+fn calls_to_add_and_clear(edit shadow: Shadow<HoldingSpy>, score: Region) -> List<Text> {
+  earlier = shadow.driver.spy.calls.size
+  expect shadow.update([:add(score, 1), :clear]).totals == [3]
+  shadow.driver.spy.calls[earlier..]
+}
+
+test "a healthy driver is sent the steps that come before a clear" {
+  var shadow = Shadow(HoldingSpy { spy: Spy {} }, pace: 2)
+  score = open_with(edit shadow, at(0, 0, 3), :number(2))
+  expect calls_to_add_and_clear(edit shadow, score)
+    == ["hold", "add #5 1", "close #5", "layout 8x32", "brightness 100", "release"]
+}
+
+test "a replacement that's behind isn't sent the steps that come before a clear" {
+  var shadow = Shadow(HoldingSpy { spy: Spy { dies_at_first_poll: true } }, pace: 2)
+  score = open_with(edit shadow, at(0, 0, 3), :number(2))
+  expect not shadow.poll() and not shadow.poll() and shadow.queue_size() == 2
+  expect calls_to_add_and_clear(edit shadow, score) == ["layout 8x32", "brightness 100", "release"]
 }
 
 test "a cue isn't used again, even if a replacement reports a lower one" {

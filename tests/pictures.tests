@@ -1,7 +1,10 @@
 // Watches what the crowd sees during a recovery.
 
-import scoreboard_shadow { Area, Region, Shadow }
-import ../simulation { Fault, FaultKind, SimulatedDriver }
+import scoreboard_shadow { Area, Brightness, Content, Layout, Region, Shadow, Tone }
+import ../board { Board }
+import ../driver { Driver, Startup }
+import ../simulation { DriverHandle, Fault, FaultKind, SimulatedDriver }
+import ./updates { at, open_with }
 
 type Simulated = Shadow<SimulatedDriver>
 
@@ -52,4 +55,35 @@ test "a new shadow takes over a board whose picture was left held" {
   var shadow = Shadow(SimulatedDriver([fault], earlier.driver.board))
   expect digits(shadow) == "0".repeat(40)
   expect shadow.poll() and digits(shadow) == ""
+}
+
+// It passes on two of the three calls for holding a picture, and leaves out the release.
+type NeverReleases { inner: SimulatedDriver }
+
+NeverReleases is Driver {
+  Handle = DriverHandle
+
+  fn start_behind_picture(edit self) -> Startup { @inner.start_behind_picture() }
+  fn hold_picture(edit self) { @inner.hold_picture() }
+
+  fn start(edit self) -> Startup { @inner.start() }
+  fn set_brightness(edit self, level: Brightness) { @inner.set_brightness(level) }
+  fn set_layout(edit self, layout: Layout) { @inner.set_layout(layout) }
+  fn open(edit self, area: Area) -> DriverHandle { @inner.open(area) }
+  fn close(edit self, handle: DriverHandle) { @inner.close(handle) }
+  fn show(edit self, handle: DriverHandle, content: Content) { @inner.show(handle, content) }
+  fn add(edit self, handle: DriverHandle, points: Int) -> Int { @inner.add(handle, points) }
+  fn sound_horn(edit self, cue: Int, tone: Tone) { @inner.sound_horn(cue, tone) }
+  fn brightness(edit self) -> Brightness { @inner.brightness() }
+  fn layout(edit self) -> Layout { @inner.layout() }
+  fn content(edit self, handle: DriverHandle) -> Content { @inner.content(handle) }
+}
+
+test "a driver that never releases the picture leaves the board blank, and nothing reports it" {
+  var shadow = Shadow(NeverReleases { inner: SimulatedDriver() })
+  score = open_with(edit shadow, at(0, 0, 3), :number(0))
+  expect shadow.add(score, 1) == 1
+  shadow.sound_horn(:goal)
+  expect shadow.poll() and shadow.driver.inner.board.blasts == [:goal]
+  expect shadow.driver.inner.board.picture() == Board().picture()
 }

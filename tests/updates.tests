@@ -1,7 +1,7 @@
 // Makes updates on a board that shows two scores and a player.
 
 import scoreboard_shadow {
-  Area, Content, Label, Layout, RefusedStep, Region, Shadow, Step, Updated,
+  Area, Content, Label, Layout, Refusal, RefusedStep, Region, Shadow, Step, Updated,
 }
 import ../board { Board }
 import ../driver { Driver }
@@ -121,6 +121,18 @@ test "a refusal says which step was the first, and why" {
   shrink_the_layout(edit shadow, simulated => simulated.board)
   expect "{RefusedStep { index: 1, reason: :unknown_region }}"
     == "the step at index 1 was refused: that region isn't open"
+}
+
+test "an open step that's wrong in both its area and its content is refused for its area" {
+  var shadow = Shadow(SimulatedDriver())
+  _ = shadow.open(at(0, 0, 3))
+  (area, reason) = each(
+    (at(8, 0, 2), Refusal.outside_layout),
+    (at(0, 2, 2), Refusal.overlap),
+    (at(0, 3, 2), Refusal.does_not_fit),
+  )
+
+  expect shadow.update([:open(area, :number(100))]) fails RefusedStep { index: 0, reason }
 }
 
 test "the crowd sees a substitution whole, and then hears it, wherever two faults strike" {
