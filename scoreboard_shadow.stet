@@ -37,6 +37,8 @@ pub type Region = regions.Region
 // Which of the application's boards a Shadow is for, from 0 to 255.
 pub type BoardNumber = regions.BoardNumber
 
+// How changes reach the driver. An update puts even a healthy driver in `:replaying` while it runs,
+// but between calls that phase always means that a new driver is catching up.
 pub type Phase =
   | starting   // There's no driver yet. Changes go only to the record.
   | replaying  // A driver is working through the queue. Changes join the end of it.
@@ -65,13 +67,15 @@ pub type Shadow<D: Driver> {
   // The current driver's handle for each open slot of the record. It's empty unless the driver is
   // healthy, so the search for a handle also tests the phase.
   handles: Handles<D.Handle> = Handles(),
-  // The same, during a replay. It changes as the queue drains, so a queued change finds the region
-  // that had the slot when the change was made, and a clear finds those that the driver has open.
+  // The same, during a replay or an update. It changes as the queue drains, so a queued change
+  // finds the region that had the slot when the change was made, and a clear finds those that the
+  // driver has open.
   replay_handles: Handles<D.Handle> = Handles(),
   replay: Replay = Replay(),
   // Whether the current driver has been told to hold the picture, and not yet to release it.
   is_holding: Bool = false,
-  // The changes that were made since the replay began. They follow it.
+  // The changes that are waiting behind the replay, if there is one. An update's changes pass
+  // through here even on their way to a healthy driver.
   queue: Deque<Change> = Deque(),
   // The blasts that no driver has confirmed, oldest first. Only the first can have been sounded.
   blasts: Deque<Tone> = Deque(),
@@ -79,7 +83,7 @@ pub type Shadow<D: Driver> {
   last_cue: Int = Int.min_value(),
   // The cue with which the first blast was sent, if a crash interrupted it.
   unconfirmed_cue: Int? = none,
-  // During a replay, how the driver has set the board so far.
+  // During a replay or an update, how the driver has set the board so far.
   sent: ProofOnly<State> = proof_only(state.after_reset(0)),
 }
   // No handle of a crashed or half-restored driver is used to pass a call straight through.
@@ -368,7 +372,8 @@ fn Shadow.defer(edit self, change: Change) {
   @continue_recovery()
 }
 
-inline fn Shadow.deliver_next(edit self) fails Crash {
+// The replay's calls are older than any in the queue.
+inline fn Shadow.deliver_oldest(edit self) fails Crash {
   proved require @phase is :replaying
 
   @deliver(@replay.next() else @queue.pop_front() else panic("no change is waiting"))
@@ -536,7 +541,7 @@ fn Shadow.drain_queue(edit self, calls: Pace) fails Crash {
 
     invariant @waiting_changes() == old @waiting_changes() - done
 
-    @deliver_next()
+    @deliver_oldest()
   }
 
   if @waiting_changes() > 0 { return }

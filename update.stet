@@ -2,7 +2,8 @@
 //
 // An update's steps are tried on a copy of the record, so a refusal has nothing to undo. If they
 // all pass, the copy becomes the record, and from then on a crash is like any other. Only then is
-// the driver sent their changes, behind a held picture.
+// the driver sent their changes, behind a held picture. They go through the queue even if it's
+// healthy, so that there's one path for both phases.
 
 part of scoreboard_shadow
 
@@ -46,13 +47,13 @@ pub fn Shadow.update(edit self, steps: [Step]) -> Updated fails RefusedStep {
   claim if succeeds and steps.has(:clear) { @shows_the_record_unless_down(old self) }
 
   Plan { record, changes, blasts, answer } = Plan(@record, steps)
-  if @phase is :healthy { @fall_behind() }
+  if @phase is :healthy { @switch_to_queue() }
   proof state.leads_on(@sent, @pending(), @record.state(), changes, record.state())
   @record = record
   for tone in blasts { @blasts.push_back(tone) }
   {
     // A replay that hasn't begun will find the changes in the record.
-    if @phase is :starting { @start_driver() } else { @pass_on_update(changes) }
+    if @phase is :starting { @start_driver() } else { @feed_behind_picture(changes) }
     if @phase is :replaying {
       @drain_queue(calls_for_update(@pace, steps.size, blasts.size))
     }
@@ -69,9 +70,9 @@ fn calls_for_update(pace: Pace, steps: Size, blasts: Size) -> Pace {
   pace.saturating_mul(max(steps, 1)).saturating_add(blasts)
 }
 
-// Treats a healthy driver as one at the end of its replay, so that an update takes the same path in
-// both phases. Unless it crashes, it's healthy again before the update returns.
-fn Shadow.fall_behind(edit self) {
+// Treats a healthy driver as one at the end of its replay. Unless it crashes, `drain_queue` makes
+// it healthy again before the update returns, so the application never sees this phase.
+fn Shadow.switch_to_queue(edit self) {
   proved require @phase is :healthy
 
   swap(edit @handles, edit @replay_handles)
@@ -79,8 +80,9 @@ fn Shadow.fall_behind(edit self) {
   @phase = :replaying
 }
 
-// A clear supersedes every change that's ahead of it, so it doesn't wait behind a replay.
-fn Shadow.pass_on_update(edit self, changes: [Change]) fails Crash {
+// Holds the picture, and feeds an update's changes through the queue. If the driver is behind, the
+// last of them stay there, and reach it after the rest of its replay.
+fn Shadow.feed_behind_picture(edit self, changes: [Change]) fails Crash {
   require @phase is :replaying
   claim if (old self).is_sound_but_for(changes) {
     @keeps_blasts_of(old self) and (fails or @is_sound())
@@ -94,52 +96,63 @@ fn Shadow.pass_on_update(edit self, changes: [Change]) fails Crash {
     @waiting_changes() == if changes.has(:clear) { 0 } else { old @waiting_changes() }
   }
 
-  first_clear = changes.find(:clear) else return @pass_on_unseen(changes)
-  proof state.skips_to_clear(
-    @sent,
-    @pending() + changes[..first_clear],
-    changes[first_clear..],
-    @record.state(),
-  )
-  skipped = if @waiting_changes() > 0 { first_clear } else { 0 }
-  @drop_waiting_changes()
-  @pass_on_unseen(changes[skipped..])
-}
+  claim if succeeds { @blasts.size == old @blasts.size }
 
-fn Shadow.pass_on_unseen(edit self, changes: [Change]) fails Crash {
-  require @phase is :replaying
-  claim if (old self).is_sound_but_for(changes) {
-    @keeps_blasts_of(old self) and (fails or @is_sound())
-  }
-
-  claim if succeeds and (old self).is_small_after(changes) { @is_small() }
-  claim if succeeds { @queue_size() == old @queue_size() }
-
-  for done, change in changes {
+  skipped = @make_way_for_clear(changes)
+  needed = changes[skipped..]
+  spec start = self
+  for done, change in needed {
     invariant if (old self).is_sound_but_for(changes) {
-      @is_sound_but_for(changes[done..]) and @keeps_blasts_of(old self)
+      @is_sound_but_for(needed[done..]) and @keeps_blasts_of(old self)
     }
 
-    // One change leaves the queue for each that joins it.
-    invariant if (old self).is_small_after(changes) { @is_small_after(changes[done..]) }
-    invariant @queue_size() == old @queue_size()
+    invariant if start.is_small_after(needed) { @is_small_after(needed[done..]) }
+    invariant @queue_size() == start.queue_size()
 
     if not @is_holding {
       @driver.hold_picture()
       @is_holding = true
     }
 
-    @push_through_queue(change)
+    @queue_and_deliver_oldest(change)
   }
 }
 
-// Queues a change and delivers the oldest, so the queue never needs room for a whole update.
-inline fn Shadow.push_through_queue(edit self, change: Change) fails Crash {
+// One change leaves the queue for each that joins it, so it never needs room for a whole update.
+inline fn Shadow.queue_and_deliver_oldest(edit self, change: Change) fails Crash {
   // The crowd never sees part of an update.
   proved require @phase is :replaying and @is_holding
 
   @queue.push_back(change)
-  @deliver_next()
+  @deliver_oldest()
+}
+
+// If an update has a clear, drops the changes that are waiting, so that the clear is on the board
+// when the update returns. Returns how many of the update's own first changes to skip.
+fn Shadow.make_way_for_clear(edit self, changes: [Change]) -> Size {
+  proved require @phase is :replaying
+  claim result <= changes.size
+  claim identical(self, Shadow { ..old self, replay: @replay, queue: @queue })
+  claim if (old self).is_sound_but_for(changes) { @is_sound_but_for(changes[result..]) }
+  claim if lasting_ones_stay_below(changes, @slot_count()) {
+    if (old self).is_small() or changes.has(:clear) { @is_small_after(changes[result..]) }
+  }
+
+  claim @waiting_changes() == if changes.has(:clear) { 0 } else { old @waiting_changes() }
+
+  first_clear = changes.find(:clear) else return 0
+  proof state.skips_to_clear(
+    @sent,
+    @pending() + changes[..first_clear],
+    changes[first_clear..],
+    @record.state(),
+  )
+  is_behind = @waiting_changes() > 0
+  @drop_waiting_changes()  // Even if none is waiting, this frees the last replay's memory.
+
+  // The changes before the clear may rely on a dropped one, such as the open of their region, so
+  // they go too. A driver that wasn't behind has missed nothing, and gets them as in any update.
+  if is_behind { first_clear } else { 0 }
 }
 
 // What some steps make of a record, what the driver has to be sent, and what the application is
