@@ -10,10 +10,13 @@
 // it, and is sent with the same cue each time, which the board sounds only once.
 //
 // There's no thread. While the driver is down, each call does a few steps of the recovery.
+//
+// This file has the application's single calls, and update.stet has `update`. The work behind them
+// is in recovery.stet and delivery.stet, and the claims' terms are in soundness.stet.
 
 pub module
 
-part soundness, update, proofs/update
+part update, recovery, delivery, soundness, proofs/update
 
 import ./display
 import ./driver { Crash, Driver, Horn, Settings }
@@ -357,207 +360,3 @@ pub fn Shadow.region_count(self) -> Int { @record.regions.count() }
 
 // Returns how many calls are waiting for a driver.
 pub fn Shadow.queue_size(self) -> Int { @waiting_changes() + @blasts.size }
-
-fn Shadow.waiting_changes(self) -> Int { @replay.calls_left + @queue.size }
-
-fn Shadow.defer(edit self, change: Change) {
-  // A healthy driver has a handle for every open region, so nothing is deferred while it runs.
-  require @phase is not :healthy
-  claim if (old self).is_sound_but_for([change]) { @carries_on_from(old self) }
-  claim if (old self).is_small() and change.stays_below(@slot_count()) { @is_small() }
-  claim @gains_on(old self, old @pace - 1)
-
-  // A replay that hasn't begun will find this change in the record, unless it's superseded first.
-  if @phase is :replaying { @queue.push_back(change) }
-  @continue_recovery()
-}
-
-// The replay's calls are older than any in the queue.
-inline fn Shadow.deliver_oldest(edit self) fails Crash {
-  proved require @phase is :replaying
-
-  @deliver(@replay.next() else @queue.pop_front() else panic("no change is waiting"))
-}
-
-inline fn Shadow.deliver(edit self, change: Change) fails Crash {
-  proved require @phase is :replaying
-  claim identical(self, Shadow {
-    ..old self,
-    driver: @driver,
-    replay_handles: @replay_handles,
-    sent: @sent,
-  })
-
-  claim @driver.board_horn() == old @driver.board_horn()
-  claim @replay_handles.by_slot.size <= old @replay_handles.by_slot.size
-    or change is :open(slot, _) and @replay_handles.by_slot.size == slot + 1
-  claim if mirrors(old @driver, old @replay_handles, old @sent)
-      and (old @sent).allows(change)
-      and succeeds {
-    @sent == (old @sent).after(change) and mirrors(@driver, @replay_handles, @sent)
-  }
-
-  // There's a handle for the change, and the driver has to accept it, so nothing here panics.
-  proof mirror_accepts(@driver, @replay_handles, @sent, change)
-  match change {
-    :set_brightness(level) => @driver.set_brightness(level)
-    :set_layout(layout) => @driver.set_layout(layout)
-    :open(slot, area) => @replay_handles.open(slot, @driver.open(area))
-    :close(slot) => {
-      @driver.close(@replay_handles.by_slot[slot])
-      @replay_handles.close(slot)
-    }
-    :show(slot, content) => @driver.show(@replay_handles.by_slot[slot], content)
-    :add(slot, points) => _ = @driver.add(@replay_handles.by_slot[slot], points)
-    :clear => {
-      clear_board(edit @driver, @replay_handles)
-      @replay_handles = Handles()
-    }
-  } catch Refusal(refusal) {
-    wrongly_refused(refusal)
-  }
-
-  @sent = proof_only(@sent.after(change))
-}
-
-// A driver has no call for a clear. The closes come first, since a region may be outside the
-// default layout.
-fn clear_board<D: Driver>(edit current: D, handles: Handles<D.Handle>) fails Crash | Refusal {
-  claim current.board_horn() == (old current).board_horn()
-  claim if has_just(old current, handles, from: 0) {
-    fails Crash
-      or succeeds
-        and driver.is_reset(current)
-        and current.is_picture_held() == (old current).is_picture_held()
-  }
-
-  for slot, handle in handles.by_slot {
-    invariant if has_just(old current, handles, from: 0) {
-      has_just(current, handles, from: slot)
-        and current.is_picture_held() == (old current).is_picture_held()
-    }
-
-    if handles.is_open[slot] { current.close(handle) }
-  }
-
-  current.set_layout(display.default_layout)
-  current.set_brightness(display.default_brightness)
-}
-
-fn Shadow.release_picture(edit self) fails Crash {
-  // The crowd never sees a board that's still catching up.
-  proved require @waiting_changes() == 0
-
-  @driver.release_picture()
-  @is_holding = false
-}
-
-fn Shadow.deliver_blast(edit self, tone: Tone) fails Crash {
-  // A blast never overtakes a change to the board, or the picture that shows it.
-  proved require @phase is :healthy or @waiting_changes() == 0 and not @is_holding
-
-  // An interrupted blast may have been sounded, so it keeps its cue.
-  cue = @unconfirmed_cue else @take_cue()
-  @unconfirmed_cue = cue
-  @driver.sound_horn(cue, tone)
-  @unconfirmed_cue = none
-}
-
-fn Shadow.take_cue(edit self) -> Int {
-  // The board would ignore any other cue, so carrying on would lose the blast in silence.
-  @last_cue = @last_cue.checked_add(1) else panic("the board's horn has used up its cue numbers")
-  @last_cue
-}
-
-// Makes a call of the driver's that the record has already accepted.
-inline fn allowed<T>(call: fn() -> T fails Crash | Refusal) -> T fails Crash {
-  call() catch Refusal(refusal) { wrongly_refused(refusal) }
-}
-
-// The application has already been told that the call succeeded, and a replacement would refuse it
-// too, so there's no way to recover.
-fn wrongly_refused(refusal: Refusal) -> never {
-  panic("the driver refused a call that the board's rules allow: {refusal}")
-}
-
-// Forgets the changes that were meant for the crashed driver, since the record has their effect. It
-// frees the handles too, so that a clear during the outage has only the record left to free.
-fn Shadow.lose_driver(edit self) {
-  @drop_waiting_changes()
-  @phase = :starting
-  @crash_count += 1
-  (@handles, @replay_handles) = (Handles(), Handles())
-}
-
-// This frees their memory too, which `clear()` on a list wouldn't.
-fn Shadow.drop_waiting_changes(edit self) { (@replay, @queue) = (Replay(), Deque()) }
-
-fn Shadow.continue_recovery(edit self) {
-  claim if (old self).is_sound() { @carries_on_from(old self) }
-  claim if (old self).is_small_but_for(1) { @is_small() }
-  claim @gains_on(old self, old @pace)
-
-  {
-    if @phase is :starting { @start_driver() }
-    if @phase is :replaying { @drain_queue(@pace) }
-  } catch Crash {} {
-    @lose_driver()
-  }
-}
-
-// If the new driver is ready, begins the replay that will bring it up to the record.
-fn Shadow.start_driver(edit self) fails Crash {
-  require @phase is :starting
-  claim if (old self).is_small() { @is_small() }
-  claim if (old self).is_sound() { @carries_on_from(old self) }
-
-  :ready(last_cue) = @driver.start_behind_picture() else return
-  @is_holding = true
-
-  // The horn may have been used before this Shadow was made, or while the driver was down.
-  @last_cue = max(@last_cue, last_cue)
-
-  @replay.begin(@record.layout, @record.brightness, @record.regions)
-  @sent = proof_only(state.after_reset(@record.regions.slots.size))
-  @phase = :replaying
-}
-
-fn Shadow.drain_queue(edit self, calls: Pace) fails Crash {
-  require @phase is :replaying
-  claim if (old self).is_sound() { @keeps_blasts_of(old self) and (fails or @is_sound()) }
-  claim if (old self).is_small_but_for(1) {
-    @is_small_but_for(if succeeds { 0 } else { 1 })
-  }
-
-  claim @crash_count == old @crash_count and (fails or @gains_on(old self, calls))
-  claim if succeeds and old @waiting_changes() == 0 { @waiting_changes() == 0 and not @is_holding }
-
-  changes = min(calls, @waiting_changes())
-  for done in 0..changes {
-    invariant if (old self).is_sound() { @carries_on_from(old self) }
-    invariant if (old self).is_small_but_for(1) {
-      @is_small_but_for(if done == 0 { 1 } else { 0 })
-    }
-
-    invariant @waiting_changes() == old @waiting_changes() - done
-
-    @deliver_oldest()
-  }
-
-  if @waiting_changes() > 0 { return }
-  if @is_holding { @release_picture() }
-
-  for done in changes..calls {
-    invariant if (old self).is_sound() { @carries_on_from(old self) }
-    invariant @queue_size() == old @queue_size() - done
-
-    @deliver_blast(@blasts.first() else break)
-    @blasts.pop_front()
-  }
-
-  if @queue_size() == 0 {
-    @phase = :healthy
-    swap(edit @handles, edit @replay_handles)
-    @blasts.shrink_to_fit()  // A long outage may have piled up any number.
-  }
-}
