@@ -50,30 +50,6 @@ inline fn Shadow.deliver(edit self, change: Change) fails Crash {
   @sent = proof_only(@sent.after(change))
 }
 
-// A driver has no call for a clear. The closes come first, since a region may be outside the
-// default layout.
-fn clear_board<D: Driver>(edit current: D, handles: Handles<D.Handle>) fails Crash | Refusal {
-  claim current.board_horn() == (old current).board_horn()
-  claim if has_just(old current, handles, from: 0) {
-    fails Crash
-      or succeeds
-        and driver.is_reset(current)
-        and current.is_picture_held() == (old current).is_picture_held()
-  }
-
-  for slot, handle in handles.by_slot {
-    invariant if has_just(old current, handles, from: 0) {
-      has_just(current, handles, from: slot)
-        and current.is_picture_held() == (old current).is_picture_held()
-    }
-
-    if handles.is_open[slot] { current.close(handle) }
-  }
-
-  current.set_layout(display.default_layout)
-  current.set_brightness(display.default_brightness)
-}
-
 fn Shadow.release_picture(edit self) fails Crash {
   // The crowd never sees a board that's still catching up.
   proved require @waiting_changes() == 0

@@ -11,12 +11,12 @@
 //
 // There's no thread. While the driver is down, each call does a few steps of the recovery.
 //
-// This file has the application's single calls, and update.stet has `update`. The work behind them
-// is in recovery.stet and delivery.stet, and the claims' terms are in soundness.stet.
+// The application's calls are here, apart from those in update.stet and clear.stet. The work behind
+// them is in recovery.stet and delivery.stet, and the claims' terms are in soundness.stet.
 
 pub module
 
-part update, recovery, delivery, soundness, proofs/update
+part update, clear, recovery, delivery, soundness, proofs/update
 
 import ./display
 import ./driver { Crash, Driver, Horn, Settings }
@@ -280,24 +280,6 @@ pub fn Shadow.sound_horn(edit self, tone: Tone) {
   } else {
     @blasts.push_back(tone)
     @continue_recovery()
-  }
-}
-
-// Closes every region and puts back the first layout and brightness, all as one picture. Earlier
-// handles are refused from then on. Blasts that are owed still sound.
-pub fn Shadow.clear(edit self) {
-  claim identical(@record, Record { regions: (old @record).regions.after_clear() })
-
-  // Whatever came before, nothing of the last match is in the next one's way.
-  claim @record.brightness == 100 and @record.layout == Layout { rows: 8, columns: 32 }
-  claim @region_count() == 0 and @slot_count() == 0
-  claim every region: Region { @record.regions.lookup(region) is none }
-  claim @pace == old @pace
-  claim @shows_the_record_unless_down(old self)
-
-  _ = @update([:clear]) catch _ {
-    prove false  // So this can't be reached.
-    panic("a clear is never refused")
   }
 }
 

@@ -127,34 +127,6 @@ inline fn Shadow.queue_and_deliver_oldest(edit self, change: Change) fails Crash
   @deliver_oldest()
 }
 
-// If an update has a clear, drops the changes that are waiting, so that the clear is on the board
-// when the update returns. Returns how many of the update's own first changes to skip.
-fn Shadow.make_way_for_clear(edit self, changes: [Change]) -> Size {
-  proved require @phase is :replaying
-  claim result <= changes.size
-  claim identical(self, Shadow { ..old self, replay: @replay, queue: @queue })
-  claim if (old self).is_sound_but_for(changes) { @is_sound_but_for(changes[result..]) }
-  claim if lasting_ones_stay_below(changes, @slot_count()) {
-    if (old self).is_small() or changes.has(:clear) { @is_small_after(changes[result..]) }
-  }
-
-  claim @waiting_changes() == if changes.has(:clear) { 0 } else { old @waiting_changes() }
-
-  first_clear = changes.find(:clear) else return 0
-  proof state.skips_to_clear(
-    @sent,
-    @pending() + changes[..first_clear],
-    changes[first_clear..],
-    @record.state(),
-  )
-  is_behind = @waiting_changes() > 0
-  @drop_waiting_changes()  // Even if none is waiting, this frees the last replay's memory.
-
-  // The changes before the clear may rely on a dropped one, such as the open of their region, so
-  // they go too. A driver that wasn't behind has missed nothing, and gets them as in any update.
-  if is_behind { first_clear } else { 0 }
-}
-
 // What some steps make of a record, what the driver has to be sent, and what the application is
 // told.
 type Plan {
@@ -245,8 +217,7 @@ fn Plan.add_step(edit self, step: Step) fails Refusal {
     }
     :sound_horn(tone) => @blasts.push(tone)
     :clear => {
-      @record.regions.clear()
-      (@record.layout, @record.brightness) = (display.default_layout, display.default_brightness)
+      @record.clear()
       @changes.push(:clear)
     }
   }
