@@ -35,7 +35,7 @@ fn Shadow.drop_waiting_changes(edit self) { (@replay, @queue) = (Replay(), Deque
 
 fn Shadow.continue_recovery(edit self) {
   claim if (old self).is_sound() { @carries_on_from(old self) }
-  claim if (old self).is_small_but_for(1) { @is_small() }
+  claim if (old self).is_small_but_for_one_change() { @is_small() }
   claim @gains_on(old self, old @pace)
 
   {
@@ -67,8 +67,8 @@ fn Shadow.start_driver(edit self) fails Crash {
 fn Shadow.drain_queue(edit self, calls: Pace) fails Crash {
   require @phase is :replaying
   claim if (old self).is_sound() { @keeps_blasts_of(old self) and (fails or @is_sound()) }
-  claim if (old self).is_small_but_for(1) {
-    @is_small_but_for(if succeeds { 0 } else { 1 })
+  claim if (old self).is_small_but_for_one_change() {
+    if succeeds { @is_small() } else { @is_small_but_for_one_change() }
   }
 
   claim @crash_count == old @crash_count and (fails or @gains_on(old self, calls))
@@ -77,8 +77,8 @@ fn Shadow.drain_queue(edit self, calls: Pace) fails Crash {
   changes = min(calls, @waiting_changes())
   for done in 0..changes {
     invariant if (old self).is_sound() { @carries_on_from(old self) }
-    invariant if (old self).is_small_but_for(1) {
-      @is_small_but_for(if done == 0 { 1 } else { 0 })
+    invariant if (old self).is_small_but_for_one_change() {
+      if done > 0 { @is_small() } else { @is_small_but_for_one_change() }
     }
 
     invariant @waiting_changes() == old @waiting_changes() - done

@@ -161,16 +161,20 @@ internal spec fn Shadow.slot_count(self) -> Int { @record.regions.slots.size }
 
 // Whether all that the shadow keeps, apart from its blasts, is limited by the record's slots. A new
 // Shadow is small with any driver, and every call keeps it so.
-internal spec fn Shadow.is_small(self) -> Bool { @is_small_but_for(0) }
+internal spec fn Shadow.is_small(self) -> Bool { @fits_its_slots(extra_changes: 0) }
 
-// The same, partway through a call, when the queue may have some extra changes.
-spec fn Shadow.is_small_but_for(self, extra: Int) -> Bool {
+// The same, partway through a call. The call queues its change before the driver takes any, so the
+// queue may be one too long until the first of them has been delivered.
+spec fn Shadow.is_small_but_for_one_change(self) -> Bool { @fits_its_slots(extra_changes: 1) }
+
+// No more changes wait than the longest replay has, which is two settings and two for each slot.
+spec fn Shadow.fits_its_slots(self, extra_changes: Int) -> Bool {
   limit = @slot_count()
   waiting = @replay.calls_left + @queue.size
   @handles.by_slot.size <= limit
     and @replay_handles.by_slot.size <= limit
     and @replay.slots.size <= limit
-    and waiting <= (if @phase is :replaying { 2 + 2 * limit + extra } else { 0 })
+    and waiting <= (if @phase is :replaying { 2 + 2 * limit + extra_changes } else { 0 })
     and every change in @queue.items() { change.stays_below(limit) }
 }
 
