@@ -25,8 +25,8 @@ pub fn once_and_twice(take start: Board, command: Command) -> (Board, Board) {
   (once, twice)
 }
 
-// So does sending one of the commands for a driver's regions, or for a hold, twice.
-pub fn region_once_and_twice(take start: Board, command: DriverCommand) -> (Board, Board) {
+// The commands that only a driver sends, for its regions and for holds, are safe to repeat too.
+pub fn driver_command_once_and_twice(take start: Board, command: DriverCommand) -> (Board, Board) {
   claim identical(result.0, result.1)
 
   var once = take start
@@ -170,7 +170,7 @@ pub fn close_then_edit<D: Driver>(edit shadow: Shadow<D>, closed: Region, calls:
   for call in calls { _ = answer(edit shadow, call) }
 }
 
-// Nor does one whose region was open at a clear, however many regions the next matches open.
+// A handle whose region was open at a clear never finds one of the next matches' regions.
 pub fn clear_then_edit<D: Driver>(edit shadow: Shadow<D>, calls: [Call]) {
   claim every region: Region {
     if (old shadow).record.regions.lookup(region) is not none {

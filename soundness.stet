@@ -7,11 +7,11 @@ part of scoreboard_shadow
 internal spec fn Shadow.is_sound(self) -> Bool { @is_sound_but_for([]) }
 
 // The same, partway through a call, when the record has some changes that haven't been passed on.
-spec fn Shadow.is_sound_but_for(self, held: [Change]) -> Bool {
+spec fn Shadow.is_sound_but_for(self, unsent: [Change]) -> Bool {
   D.is_described and @knows_the_cue() and match @phase {
     :starting => @replay.calls_left == 0 and @queue.size == 0
     :replaying => mirrors(@driver, @replay_handles, @sent)
-      and leads_to(@sent, @pending() + held, @record.state())
+      and leads_to(@sent, @pending() + unsent, @record.state())
       and (@is_holding or not @driver.is_picture_held())
     :healthy => mirrors(@driver, @handles, @record.state())
       and @replay.calls_left == 0
@@ -101,15 +101,11 @@ spec fn Shadow.keeps_blasts_of(self, before: Shadow<D>) -> Bool {
   @knows_the_cue() and @all_blasts() == before.all_blasts() and @horn().continues(before.horn())
 }
 
-// Whether the rules allowed a change, and it's all that the record has had done to it.
-spec fn Record.follows(self, before: Record, change: Change) -> Bool {
-  before.state().allows(change) and @state() == before.state().after(change)
-}
-
 // Once the record has taken a change, it can join the end of the queue during a replay, and a
 // healthy driver has to accept it.
 proof fn can_pass_on<D: Driver>(before: Shadow<D>, change: Change, record: Record) {
-  require record.follows(before.record, change)
+  require before.record.state().allows(change)
+  require record.state() == before.record.state().after(change)
   claim if before.is_sound() and before.phase is :replaying {
     leads_to(before.sent, before.pending() + [change], record.state())
   }

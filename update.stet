@@ -143,7 +143,7 @@ fn Plan.new(record: Record, steps: [Step]) -> Plan fails RefusedStep {
   }
 
   claim if succeeds {
-    result.starts_from(record) and result.blasts == tones_of(steps)
+    result.record.follows(record, result.changes) and result.blasts == tones_of(steps)
   }
 
   claim if succeeds { result.record.keeps_others(record, steps) }
@@ -155,7 +155,7 @@ fn Plan.new(record: Record, steps: [Step]) -> Plan fails RefusedStep {
       and effect.is_that_of(plan.record, plan.answer)
 
     // The changes so far would take a driver from the old record to the plan's.
-    invariant plan.starts_from(record) and plan.blasts == tones_of(steps[..index])
+    invariant plan.record.follows(record, plan.changes) and plan.blasts == tones_of(steps[..index])
 
     proof first_refusal_stands(record, steps, index + 1)
     spec before = plan
@@ -181,7 +181,11 @@ fn Plan.add_step(edit self, step: Step) fails Refusal {
     @blasts == old @blasts + step.tones() and @record.keeps_others(old @record, [step])
   }
 
-  claim if succeeds { @extends(old self) }
+  claim if succeeds {
+    (old @changes).is_prefix_of(@changes)
+      and @record.follows(old @record, @changes[old @changes.size..])
+  }
+
   claim if succeeds {
     @changes.has(:clear) == ((old @changes).has(:clear) or step is :clear)
   }

@@ -91,16 +91,10 @@ spec fn lasting_ones_stay_below(changes: [Change], limit: Int) -> Bool {
 }
 
 // Whether a driver that has an earlier record would accept some changes, and then have this one.
-spec fn Record.is_reached(self, before: Record, changes: [Change]) -> Bool {
+// The board number is the same, and apart from a clear, no slot has gone.
+spec fn Record.follows(self, before: Record, changes: [Change]) -> Bool {
   leads_to(before.state(), changes, @state())
     and @regions.board_number == before.regions.board_number
     and (changes.has(:clear) or @regions.slots.size >= before.regions.slots.size)
     and lasting_ones_stay_below(changes, @regions.slots.size)
-}
-
-spec fn Plan.starts_from(self, record: Record) -> Bool { @record.is_reached(record, @changes) }
-
-spec fn Plan.extends(self, before: Plan) -> Bool {
-  before.changes.is_prefix_of(@changes)
-    and @record.is_reached(before.record, @changes[before.changes.size..])
 }
