@@ -134,9 +134,7 @@ fn answer<D: Driver>(edit shadow: Shadow<D>, call: Call) -> Answer {
     :content(region) => return :content(shadow.content(region))
     // Its result says how a recovery is going, so it's meant to depend on the faults.
     :poll => _ = shadow.poll()
-    :update(steps) => return Answer.updated(shadow.update(steps)) catch refused {
-      :refused_step(refused)
-    }
+    :update(steps) => return answer_update(edit shadow, steps)
     :clear => shadow.clear()
   } catch refusal {
     return :refused(refusal)
@@ -145,11 +143,18 @@ fn answer<D: Driver>(edit shadow: Shadow<D>, call: Call) -> Answer {
   :done
 }
 
+fn answer_update<D: Driver>(edit shadow: Shadow<D>, steps: [Step]) -> Answer {
+  Answer.updated(shadow.update(steps)) catch refused { :refused_step(refused) }
+}
+
+// Whether a call may change or close a region.
 spec fn edits(call: Call, region: Region) -> Bool {
-  if call is :update(steps) { return steps.any(step => step.edits(region)) }
-  if call is :clear { return true }
-  call is :close(named) | :show(named, _) | :show_text(named, _) | :add(named, _)
-    and named == region
+  match call {
+    :close(named) | :show(named, _) | :show_text(named, _) | :add(named, _) => named == region
+    :update(steps) => steps.any(step => step.edits(region))
+    :clear => true
+    else => false
+  }
 }
 
 // A handle keeps its area and its content until a call edits it, whatever happens to other
@@ -195,7 +200,8 @@ pub fn open_on_both<D: Driver, E: Driver>(
 }
 
 // Another board's handle never reads, changes or closes a region, whatever each board has been
-// through. It's refused as a closed one is, and the refusal changes nothing.
+// through. It's refused as a closed one is, and the refusal changes nothing. This covers the
+// single calls, and `open_then_mix_up_in_update` covers updates.
 pub fn open_then_mix_up<D: Driver, E: Driver>(
   edit north: Shadow<D>,
   area: Area,
@@ -209,14 +215,36 @@ pub fn open_then_mix_up<D: Driver, E: Driver>(
   (north.open(area), answer(edit south, call))
 }
 
+// Whether a call takes a handle as an argument. An update's handles are in its steps.
 spec fn names(call: Call, region: Region) -> Bool {
-  call is not :update(_) | :clear and edits(call, region)
-    or call is :content(named) and named == region
+  call is :close(named) | :show(named, _) | :show_text(named, _) | :add(named, _) | :content(named)
+    and named == region
 }
 
 // A text that no region could show is refused before its handle is looked at.
 spec fn refusal_if_closed(call: Call) -> Refusal {
   if call is :show_text(_, text) and Label(text) fails refusal { refusal } else { :unknown_region }
+}
+
+// An update with another board's handle in any step is refused, and changes nothing. It's refused
+// at that step, as it would be for a closed handle, unless an earlier step is refused first.
+pub fn open_then_mix_up_in_update<D: Driver, E: Driver>(
+  edit north: Shadow<D>,
+  area: Area,
+  edit south: Shadow<E>,
+  steps: [Step],
+  index: Size,
+) -> (Region, Answer) {
+  require index < steps.size
+  claim if succeeds
+      and north.board_number() != south.board_number()
+      and steps[index].names(result.0) {
+    identical(south, old south)
+      and result.1 is :refused_step(refused)
+      and (refused.index < index or refused == RefusedStep { index, reason: :unknown_region })
+  }
+
+  (north.open(area), answer_update(edit south, steps))
 }
 
 // An update does just what its steps do as single calls, and is refused just where they would be.
@@ -231,7 +259,7 @@ pub fn together_and_apart<D: Driver>(
   }
 
   (
-    Answer.updated(together.update(steps)) catch refused { :refused_step(refused) },
+    answer_update(edit together, steps),
     Answer.updated(one_by_one(edit apart, steps)) catch refused { :refused_step(refused) },
   )
 }

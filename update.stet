@@ -36,6 +36,10 @@ pub fn Shadow.update(edit self, steps: [Step]) -> Updated fails RefusedStep {
   claim if expected fails refused { fails refused }
   claim if expected returns effect { succeeds and effect.is_that_of(@record, result) }
   claim @record.keeps_others(old @record, steps)
+  claim every index, step in steps {
+    if step.is_foreign_to(old @board_number()) { fails refused and refused.is_for_handle_at(index) }
+  }
+
   claim if (old self).is_sound() and succeeds {
     @all_blasts() == old @all_blasts() + tones_of(steps)
   }
@@ -148,6 +152,11 @@ fn Plan.new(record: Record, steps: [Step]) -> Plan fails RefusedStep {
 
   claim if succeeds { result.record.keeps_others(record, steps) }
   claim if succeeds { result.changes.has(:clear) == steps.has(:clear) }
+  claim every index, step in steps {
+    if step.is_foreign_to(record.regions.board_number) {
+      fails refused and refused.is_for_handle_at(index)
+    }
+  }
 
   var plan = Plan { record }
   for index, step in steps {
@@ -156,6 +165,8 @@ fn Plan.new(record: Record, steps: [Step]) -> Plan fails RefusedStep {
 
     // The changes so far would take a driver from the old record to the plan's.
     invariant plan.record.follows(record, plan.changes) and plan.blasts == tones_of(steps[..index])
+
+    invariant every done in 0..index { not steps[done].is_foreign_to(record.regions.board_number) }
 
     proof first_refusal_stands(record, steps, index + 1)
     spec before = plan

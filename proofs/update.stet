@@ -67,8 +67,20 @@ spec fn Step.tones(self) -> [Tone] {
 
 internal spec fn tones_of(steps: [Step]) -> [Tone] { steps.flat_map(step => step.tones()) }
 
-internal spec fn Step.edits(self, region: Region) -> Bool {
-  self is :clear or self is :close(named) | :show(named, _) | :add(named, _) and named == region
+internal spec fn Step.names(self, region: Region) -> Bool {
+  self is :close(named) | :show(named, _) | :add(named, _) and named == region
+}
+
+internal spec fn Step.edits(self, region: Region) -> Bool { self is :clear or @names(region) }
+
+// Whether a step has the handle of a board with another number.
+spec fn Step.is_foreign_to(self, board_number: Int) -> Bool {
+  self is :close(named) | :show(named, _) | :add(named, _) and named.board_number() != board_number
+}
+
+// Whether an update was refused for a step's handle, unless it was refused at an earlier step.
+internal spec fn RefusedStep.is_for_handle_at(self, index: Int) -> Bool {
+  @index < index or @index == index and @reason is :unknown_region
 }
 
 // Whether each region that no step edits is as it was, and each closed handle still finds nothing.
