@@ -1,11 +1,7 @@
 import ./simulation { Fault, FaultKind, SimulatedDriver }
+import ./support/fixtures { Simulated, startup_calls }
 
-type Simulated = Shadow<SimulatedDriver>
-
-// The start, the replay of the layout and the brightness, and the release of the picture.
-const startup_calls = 4
-
-// Those, and the calls that new_match makes.
+// The startup, and the calls that new_match makes.
 const setup_calls = startup_calls + 5
 
 // Returns a board that shows "HOME   0", and the handles of the name and the score.

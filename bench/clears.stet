@@ -1,21 +1,15 @@
 // Times the largest clears, and fails if one leaves anything on the board.
 
-import scoreboard_shadow { Area, Layout, Shadow, Step }
+import scoreboard_shadow { Shadow, Step }
 import ../board { Board }
 import ../simulation { SimulatedDriver }
-
-type Simulated = Shadow<SimulatedDriver>
+import ../support/fixtures { Simulated, full_board }
 
 data NotCleared {}
 
-fn open_panel(panel: Int) -> Step {
-  :open(Area { row: panel / 64, column: panel % 64, width: 1 }, :number(5))
-}
-
 fn time_from_full_board(title: Str, work: fn(edit Simulated)) {
   var shadow = Shadow(SimulatedDriver())
-  shadow.set_layout(Layout { rows: 64, columns: 64 })
-  _ = shadow.update(List.filled_by(4096, open_panel))
+  _ = full_board.fill_by_update(edit shadow, 5)
 
   start = Clock.monotonic()
   work(edit shadow)
@@ -29,7 +23,8 @@ fn main() {
     for _ in 0..20_000 { shadow.clear() }
   })
 
-  steps = List.filled_by(1_000_001, i => if i % 2 == 0 { Step.clear } else { open_panel(0) })
+  open_panel = Step.open(full_board.area(0), :number(5))
+  steps = List.filled_by(1_000_001, i => if i % 2 == 0 { Step.clear } else { open_panel })
   time_from_full_board("An update of 500,000 opens and clears", (edit shadow) => {
     _ = shadow.update(steps) catch refused { panic("{refused}") }
   })

@@ -2,13 +2,13 @@
 // whose driver keeps crashing. It prints the times, and fails if the answers or the boards differ.
 
 import random
-import scoreboard_shadow { Area, Content, Label, Layout, Region, Shadow }
+import scoreboard_shadow { Area, Content, Label, Region, Shadow }
 import ../board { Board }
 import ../driver { Driver }
 import ../simulation { DriverHandle, Fault, SimulatedDriver }
+import ../support/fixtures { Grid, full_board, whole_board }
 
 const call_count = 10_000_000
-const whole_board = Layout { rows: 64, columns: 64 }
 
 // Each step names a field of the scoreboard by its position.
 type Step =
@@ -24,14 +24,11 @@ data Outcome { answers: u64, board: Board, crashes: Int = 0, time: Duration }
 data Mismatch { run: Text }
 
 // Returns a match of about call_count calls, on fields that fill the first rows of the board.
-fn new_match(field_count: Size, width: Int) -> Match {
-  per_row = whole_board.columns / width
-  fields =
-    List.filled_by(field_count, i => Area { row: i / per_row, column: i % per_row * width, width })
-
+fn new_match(grid: Grid) -> Match {
+  (fields, width) = (grid.areas(), grid.width)
   var rng = random.new(1), steps = List<Step>()
   while steps.size < 50_000 {
-    field = rng.below(field_count)
+    field = rng.below(fields.size)
     score = Content.number(rng.below(10.pow(min(width, 3)) - 3))
     match rng.below(100) {
       0..=39 => steps.push(:show(field, score))
@@ -133,8 +130,9 @@ fn compare(title: Str, game: Match, faults: List<Fault>) {
 }
 
 fn main() {
-  compare("32 regions", new_match(32, 8), simulation.random_faults(1, 10_000, max_gap: 2000))
+  small_grid = Grid { regions: 32, width: 8 }
+  compare("32 regions", new_match(small_grid), simulation.random_faults(1, 10_000, max_gap: 2000))
 
   // This is the longest replay that there can be.
-  compare("4096 regions", new_match(4096, 1), simulation.random_faults(2, 2000, max_gap: 20_000))
+  compare("4096 regions", new_match(full_board), simulation.random_faults(2, 2000, max_gap: 20_000))
 }

@@ -1,10 +1,9 @@
 // Times a million updates of a small match that follows a full board. It fails if they're much
 // slower than on a new Shadow, or leave the wrong scores.
 
-import scoreboard_shadow { Area, Layout, Region, Shadow, Step }
+import scoreboard_shadow { Area, Region, Shadow, Step }
 import ../simulation { Fault, SimulatedDriver }
-
-type Simulated = Shadow<SimulatedDriver>
+import ../support/fixtures { Simulated, full_board, startup_calls }
 
 data WrongScores {}
 data TooSlow {}
@@ -14,16 +13,12 @@ const two_scores: List<Step> = [
   :open(Area { row: 0, column: 8, width: 8 }, :number(0)),
 ]
 
-fn full_board(is_replayed: Bool) -> Simulated {
-  // The startup takes 4 calls, the layout 1, and the update a hold, a release and 2 for each
-  // region.
-  fault = Fault { after_calls: 4 + 1 + 2 + 2 * 4096, kind: :before_command }
+fn after_a_full_board(is_replayed: Bool) -> Simulated {
+  // The layout takes 1 call, and the update a hold, a release and 2 for each region.
+  setup_calls = startup_calls + 1 + 2 + 2 * full_board.regions
+  fault = Fault { after_calls: setup_calls, kind: :before_command }
   var shadow = Shadow(SimulatedDriver(if is_replayed { [fault] } else { [] }))
-  shadow.set_layout(Layout { rows: 64, columns: 64 })
-  _ = shadow.update(List.filled_by(4096, panel => {
-    Step.open(Area { row: panel / 64, column: panel % 64, width: 1 }, :number(0))
-  }))
-
+  _ = full_board.fill_by_update(edit shadow, 0)
   while not shadow.poll() {}
   shadow
 }
@@ -44,7 +39,7 @@ fn main() {
   usual = time_match("On a new Shadow", edit fresh, fresh_scores)
   for is_replayed in [false, true] {
     for is_one_update in [false, true] {
-      var shadow = full_board(is_replayed)
+      var shadow = after_a_full_board(is_replayed)
       var steps = copy two_scores
       if is_one_update { steps.insert(0, :clear) } else { shadow.clear() }
       scores = shadow.update(steps).handles

@@ -6,10 +6,10 @@ import random
 import scoreboard_shadow { Area, Layout, Refusal, Region, Shadow }
 import ../board { Board }
 import ../simulation { Fault, SimulatedDriver }
+import ../support/fixtures { Simulated, whole_board }
 
 const season_calls = 200_000_000
 const calls_per_crash = 10_000
-const whole_board = Layout { rows: 64, columns: 64 }
 
 // The regions come in this order. The last few are captions, which are closed and opened again.
 const clock_count = 4
@@ -30,7 +30,7 @@ const names: List<Text> =
 const powers_of_ten = [10, 100, 1000, 10_000, 100_000]
 
 type Season {
-  shadow: Shadow<SimulatedDriver>,
+  shadow: Simulated,
   areas: List<Area>,
   regions: List<Region>,
   is_open: [Bool; caption_count] = [true; caption_count],

@@ -3,6 +3,7 @@
 import scoreboard_shadow { Area, Brightness, Content, Label, Layout, Phase, Refusal, Shadow, Tone }
 import ../driver { Crash, Driver, Startup }
 import ../simulation { DriverHandle, Fault, SimulatedDriver }
+import ../support/fixtures { startup_calls_without_holds }
 import ./updates { at, open_with, text }
 
 // It keeps the brightness in tens, reports whole modules of eight rows, and gives texts back in
@@ -36,8 +37,9 @@ Coarse is Driver {
 type Query = brightness | layout | content
 
 test "a query gives what the application last left, in every phase, and notices a crash" {
-  // The startup takes 3 calls, the setup 4, and the first query 1.
-  fault = Fault { after_calls: 3 + 4 + 1, kind: :before_command, loading_polls: 1 }
+  // The setup takes 4 calls, and the first query 1.
+  after_calls = startup_calls_without_holds + 4 + 1
+  fault = Fault { after_calls, kind: :before_command, loading_polls: 1 }
   var shadow = Shadow(Coarse { inner: SimulatedDriver([fault]) }, pace: 2)
   shadow.set_brightness(65)
   shadow.set_layout(Layout { rows: 3, columns: 20 })

@@ -2,12 +2,13 @@
 
 import scoreboard_shadow { Layout, Pace, Region, Shadow, Step }
 import ../simulation { Fault, SimulatedDriver }
-import ./grids { Grid, Simulated, numbers_on, the_200 }
+import ../support/fixtures { Grid, Simulated, the_200 }
+import ./helpers { after_a_crash, numbers_on }
 
 test "an update of 50 adds finishes a replay of 200 regions, and the alarm sounds" {
   short_lives = List.filled(3, Fault { after_calls: 2500, kind: :before_command })
   pace = each(8, Int.max_value())
-  var (shadow, regions) = the_200.crashed(:before_command, pace, short_lives)
+  var (shadow, regions) = after_a_crash(the_200, :before_command, pace, short_lives)
   shadow.sound_horn(:alarm)
   expect shadow.queue_size() == if pace == 8 { 395 } else { 0 }
 
@@ -18,7 +19,7 @@ test "an update of 50 adds finishes a replay of 200 regions, and the alarm sound
 }
 
 test "an update shortens the queue by the pace for each step, and an empty one counts as one" {
-  var (shadow, regions) = the_200.crashed(:before_command, 2)
+  var (shadow, regions) = after_a_crash(the_200, :before_command, 2)
   expect not shadow.poll() and shadow.queue_size() == 400
   _ = shadow.update(regions[..50].map(region => Step.add(region, 1)))
   expect shadow.queue_size() == 300
@@ -32,7 +33,7 @@ test "an update shortens the queue by the pace for each step, and an empty one c
 }
 
 test "an update that starts the replacement gains the pace for each step" {
-  var (shadow, regions) = the_200.crashed(:before_command, 2)
+  var (shadow, regions) = after_a_crash(the_200, :before_command, 2)
   var steps = regions[..50].map(region => Step.add(region, 1))
   has_goal = each(false, true)
   if has_goal { steps.push(:sound_horn(:goal)) }
@@ -101,7 +102,7 @@ test "an update gains at least as much on a replay as a single call for each ste
   pace: SmallPace,
 ) {
   grid = Grid { regions: 20, width: 8 }
-  var (together, regions) = grid.crashed(:before_command, pace)
+  var (together, regions) = after_a_crash(grid, :before_command, pace)
   for _ in 0..owed_blasts { together.sound_horn(:goal) }
   var apart = copy together, steps = List<Step>()
   for index, kind in kinds {

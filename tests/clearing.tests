@@ -4,11 +4,12 @@ import scoreboard_shadow { Layout, Pace, RefusedStep, Region, Shadow, Step, Tone
 import ../board { Board, Picture }
 import ../driver { Driver }
 import ../simulation { Fault, FaultKind, SimulatedDriver }
-import ./grids { full_board, numbers_on, the_200 }
+import ../support/fixtures { full_board, startup_calls, the_200, whole_board }
+import ./helpers { after_a_crash, numbers_on }
 import ./updates { at, finish_recovery, open_with, text }
 
 // The startup, the layout, the brightness, and two calls for each of three regions.
-const setup_calls = 4 + 2 + 2 * 3
+const setup_calls = startup_calls + 2 + 2 * 3
 
 // Returns the home score's handle.
 fn set_up<D: Driver>(edit shadow: Shadow<D>) -> Region {
@@ -89,7 +90,7 @@ test "a clear frees every panel of the default layout" {
 test "a clear closes a region that's outside the default layout" {
   var shadow = Shadow(SimulatedDriver())
   shadow.close(set_up(edit shadow))
-  shadow.set_layout(Layout { rows: 64, columns: 64 })
+  shadow.set_layout(whole_board)
   _ = open_with(edit shadow, at(63, 63, 1), :number(7))
   shadow.clear()
   expect shadow.driver.board == Board()
@@ -182,7 +183,7 @@ test "a clear during a full board's replay is on the board when it returns" {
 }
 
 test "so is the next match's page, and the last match's goal is still heard" {
-  var (shadow, _) = the_200.crashed(:wild_writes, 2)
+  var (shadow, _) = after_a_crash(the_200, :wild_writes, 2)
   shadow.sound_horn(:goal)
   expect shadow.queue_size() == 401
   _ = shadow.update(next_page)
@@ -192,7 +193,7 @@ test "so is the next match's page, and the last match's goal is still heard" {
 }
 
 test "a clear ends a replay at once, but the blasts that are owed keep to the pace" {
-  var (shadow, _) = the_200.crashed(:wild_writes, 2)
+  var (shadow, _) = after_a_crash(the_200, :wild_writes, 2)
   for _ in 0..10 { shadow.sound_horn(:goal) }
   expect shadow.queue_size() == 392
 
@@ -205,7 +206,7 @@ test "a clear ends a replay at once, but the blasts that are owed keep to the pa
 }
 
 test "an update that clears twice during a replay leaves just what follows the second clear" {
-  var (shadow, _) = the_200.crashed(:wild_writes, 2)
+  var (shadow, _) = after_a_crash(the_200, :wild_writes, 2)
   expect not shadow.poll() and shadow.phase == :replaying
   handles = shadow.update([
     :clear,
@@ -221,7 +222,7 @@ test "an update that clears twice during a replay leaves just what follows the s
 }
 
 test "a refused update's clear drops nothing of a replay, and its blast is never heard" {
-  var (shadow, _) = the_200.crashed(:before_command, 2)
+  var (shadow, _) = after_a_crash(the_200, :before_command, 2)
   var other = Shadow(SimulatedDriver(), board_number: 1)
   foreign = set_up(edit other)
   expect not shadow.poll() and shadow.queue_size() == 400

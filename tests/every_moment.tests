@@ -4,8 +4,8 @@ import scoreboard_shadow { Area, Brightness, Content, Layout, Pace, Refusal, Sha
 import ../board { Picture }
 import ../driver { Crash, Driver, Startup }
 import ../simulation { DriverHandle, Fault, FaultKind, SimulatedDriver }
+import ../support/fixtures { the_200 }
 import ./clearing { next_page }
-import ./grids { the_200 }
 
 type Watched {
   inner: SimulatedDriver,

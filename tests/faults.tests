@@ -6,10 +6,11 @@ import scoreboard_shadow {
 }
 import ../board { Picture }
 import ../simulation { Fault, FaultKind, SimulatedDriver }
+import ../support/fixtures { Simulated, startup_calls }
 import ./model { Answer, Call, Model }
 
 // It keeps every handle that it's given, even after closing the region.
-type Application { shadow: Shadow<SimulatedDriver>, regions: List<Region> = [] }
+type Application { shadow: Simulated, regions: List<Region> = [] }
 
 fn Application.answer(edit self, call: Call) -> Answer {
   @make(call) catch refusal { :refused(refusal) }
@@ -76,12 +77,12 @@ fn Application.region(self, pick: model.Pick) -> Region? {
 // What the crowd saw when it last looked, and how many crashes there had been.
 type Crowd { picture: Picture, crash_count: Int }
 
-fn Crowd.new(shadow: Shadow<SimulatedDriver>) -> Crowd {
+fn Crowd.new(shadow: Simulated) -> Crowd {
   Crowd { picture: shadow.driver.board.picture(), crash_count: shadow.crash_count }
 }
 
 // Unless wild writes have just struck, the picture either stays or becomes the up-to-date one.
-fn Crowd.look(edit self, shadow: Shadow<SimulatedDriver>, faults: [Fault], up_to_date: Picture) {
+fn Crowd.look(edit self, shadow: Simulated, faults: [Fault], up_to_date: Picture) {
   now = Crowd(shadow)
   is_garbled = faults[@crash_count..now.crash_count].any(fault => fault.kind == :wild_writes)
   expect is_garbled or now.picture == @picture or now.picture == up_to_date
@@ -171,8 +172,8 @@ const short_match: List<Call> = [
   :update([:add(0, 1), :set_brightness(60), :sound_horn(:goal)]),
 ]
 
-// Without faults, the startup takes 4, the single calls 16, the updates 7 and 5, and a last poll 1.
-const short_match_driver_calls = 4 + 16 + 7 + 5 + 1
+// Without faults, the single calls take 16, the updates 7 and 5, and a last poll 1.
+const short_match_driver_calls = startup_calls + 16 + 7 + 5 + 1
 
 fn expect_fault_pairs_hidden(calls: [Call], driver_calls: Size) {
   (first_kind, second_kind) = (each(FaultKind.all), each(FaultKind.all))
@@ -215,8 +216,8 @@ const three_matches: List<Call> = [
 test "every pair of faults around a clear is hidden" {
   set_time_limit(120s)
 
-  // The startup takes 4, the single calls 10, the clear 5, the update 8, and a last poll 1.
-  expect_fault_pairs_hidden(three_matches, 4 + 10 + 5 + 8 + 1)
+  // The single calls take 10, the clear 5, the update 8, and a last poll 1.
+  expect_fault_pairs_hidden(three_matches, startup_calls + 10 + 5 + 8 + 1)
 }
 
 type Few = Int where 0 <= it <= 12

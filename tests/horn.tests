@@ -3,6 +3,7 @@
 import scoreboard_shadow { Area, Brightness, Content, Layout, Refusal, Shadow, Tone }
 import ../board { Board }
 import ../driver { Crash, Driver, Startup }
+import ../support/fixtures { startup_calls_without_holds }
 
 type Few = Int where 0 <= it <= 6
 
@@ -71,7 +72,8 @@ HornDriver is Driver {
 }
 
 test "goals are still sounded after the horn was tested during an outage" {
-  var shadow = Shadow(HornDriver { outages: Deque.of([Outage { after_calls: 3, alarms: 2 }]) })
+  outage = Outage { after_calls: startup_calls_without_holds, alarms: 2 }
+  var shadow = Shadow(HornDriver { outages: Deque.of([outage]) })
   expect not shadow.poll()
   while not shadow.poll() {}
   for _ in 0..3 { shadow.sound_horn(:goal) }

@@ -5,7 +5,9 @@ import sim
 import tasks
 import ../driver { Driver }
 import ../simulation { Fault, FaultKind, SimulatedDriver }
-import ./grids { Grid, Simulated, full_board }
+import ../support/fixtures {
+  Grid, Simulated, full_board, startup_calls, startup_calls_without_holds,
+}
 import ./older_driver { Older }
 
 type Many = Int where 0 <= it <= 300
@@ -23,13 +25,15 @@ data LastMatch {
   late_opens: Many,
 }
 
-fn LastMatch.driver(self, startup_calls: Size) -> SimulatedDriver {
-  first = Grid { regions: @regions, width: 1 }.next_call_fault(:wild_writes, startup_calls)
+fn LastMatch.driver(self, startup: Size) -> SimulatedDriver {
+  first = Grid { regions: @regions, width: 1 }.next_call_fault(:wild_writes, startup)
   SimulatedDriver(List.filled_by(@faults.size, index => {
     (gap, kind, loading_polls) = @faults[index]
     Fault { after_calls: if index == 0 { first.after_calls } else { gap }, kind, loading_polls }
   }))
 }
+
+fn LastMatch.older_driver(self) -> Older { Older { inner: @driver(startup_calls_without_holds) } }
 
 // Returns a shadow that's healthy after the clear.
 fn LastMatch.played<D: Driver>(self, take driver: D) -> Shadow<D> {
@@ -57,9 +61,9 @@ fn bytes_for_an_update<D: Driver>(take healthy: Shadow<D>) -> Int {
 }
 
 test "an update after a clear copies just what it does on a new Shadow" (last: LastMatch) {
-  expect bytes_for_an_update(last.played(last.driver(4)))
+  expect bytes_for_an_update(last.played(last.driver(startup_calls)))
     == bytes_for_an_update(Shadow(SimulatedDriver()))
-  expect bytes_for_an_update(last.played(Older { inner: last.driver(3) }))
+  expect bytes_for_an_update(last.played(last.older_driver()))
     == bytes_for_an_update(Shadow(Older { inner: SimulatedDriver() }))
 }
 
@@ -92,8 +96,8 @@ test "once it's healthy after a clear, not a byte is kept for the last match" (l
   // This one opens no region before its clear, and none of its driver's faults comes due.
   no_match = LastMatch { ..last, regions: 0, late_opens: 0 }
   room = room_beside(() => no_match.played(last.driver(1000)))
-  expect has_room(room, () => last.played(last.driver(4)))
-  expect has_room(room, () => last.played(Older { inner: last.driver(3) }))
+  expect has_room(room, () => last.played(last.driver(startup_calls)))
+  expect has_room(room, () => last.played(last.older_driver()))
 }
 
 test "a hundred cleared Shadows take about as much memory as a hundred new ones" {

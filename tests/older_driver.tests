@@ -4,8 +4,8 @@ import scoreboard_shadow { Area, Brightness, Content, Layout, Refusal, Shadow, T
 import ../board { Board }
 import ../driver { Crash, Driver, Startup }
 import ../simulation { DriverHandle, Fault, FaultKind, SimulatedDriver }
+import ../support/fixtures { full_board, startup_calls_without_holds }
 import ./clearing
-import ./grids { full_board }
 import ./updates
 
 // It passes on just the calls that a driver has to have.
@@ -37,8 +37,8 @@ pub Older is Driver {
   }
 }
 
-// The start, the replay's two calls, and two calls for each of four regions. There's no release.
-const setup_calls = 3 + 2 * 4
+// The startup, and two calls for each of four regions.
+const setup_calls = startup_calls_without_holds + 2 * 4
 
 test "updates give the same answers and final boards, even if the driver crashes during them" {
   crashes = each(0, 1)
@@ -63,7 +63,7 @@ test "so do clears" {
 }
 
 test "none of the last match's fields appear after a clear that cuts their replay short" {
-  fault = full_board.next_call_fault(:wild_writes, startup_calls: 3)
+  fault = full_board.next_call_fault(:wild_writes, startup_calls_without_holds)
   driver = Older { inner: SimulatedDriver([fault]) }
   clearing.clear_during_replay(driver, each(8, 2), older => older.inner.board)
 }

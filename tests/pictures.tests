@@ -4,12 +4,11 @@ import scoreboard_shadow { Area, Brightness, Content, Layout, Region, Shadow, To
 import ../board { Board }
 import ../driver { Driver, Startup }
 import ../simulation { DriverHandle, Fault, FaultKind, SimulatedDriver }
+import ../support/fixtures { Simulated, startup_calls }
 import ./updates { at, open_with }
 
-type Simulated = Shadow<SimulatedDriver>
-
-// The start, the layout, the brightness, the release, and two calls for each of forty regions.
-const setup_calls = 4 + 2 * 40
+// The startup, and two calls for each of forty regions.
+const setup_calls = startup_calls + 2 * 40
 
 // Returns a board with forty regions that each show 0, and the first one's handle.
 fn forty_zeros(faults: List<Fault>) -> (Simulated, Region) {
@@ -51,7 +50,7 @@ test "the new picture doesn't wait for the blasts that are owed" {
 test "a new shadow takes over a board whose picture was left held" {
   var (earlier, _) = forty_zeros([Fault { after_calls: setup_calls, kind: :before_command }])
   expect not earlier.poll() and not earlier.poll()
-  fault = Fault { after_calls: each(0..4), kind: :before_command }
+  fault = Fault { after_calls: each(0..startup_calls), kind: :before_command }
   var shadow = Shadow(SimulatedDriver([fault], earlier.driver.board))
   expect digits(shadow) == "0".repeat(40)
   expect shadow.poll() and digits(shadow) == ""

@@ -6,12 +6,11 @@ import scoreboard_shadow { Area, Content, Label, Layout, Refusal, Region, Shadow
 import ../board { Board, Command, Picture }
 import ../driver { Crash, Driver }
 import ../simulation { Fault, SimulatedDriver }
+import ../support/fixtures { Simulated, whole_board }
 import ./plain/plain_board
 import ./plain/plain_configuration
 import ./plain/plain_shadow
 import ./plain/plain_simulation
-
-const whole_board = Layout { rows: 64, columns: 64 }
 
 // Favors the numbers at which a region stops fitting, and texts of every size.
 fn random_content(edit rng: random.Rng) -> Content {
@@ -81,7 +80,7 @@ fn expect_same_board(tuned: Board, plain: plain_board.Board) {
 }
 
 type Shadows {
-  tuned: Shadow<SimulatedDriver>,
+  tuned: Simulated,
   plain: plain_shadow.Shadow<plain_simulation.SimulatedDriver>,
   regions: List<(Region, plain_configuration.Region)> = [],
   // Clears keep the board nearly empty, so only some runs have them.

@@ -4,11 +4,7 @@ import scoreboard_shadow { Area, Phase, Region, Shadow }
 import sim
 import tasks
 import ../simulation { Fault, FaultKind, SimulatedDriver }
-
-type Simulated = Shadow<SimulatedDriver>
-
-// The start, the replay of the layout and the brightness, and the release of the picture.
-const startup_calls = 4
+import ../support/fixtures { Simulated, startup_calls }
 
 fn in_row(row: Int) -> Area { Area { row, column: 0, width: 3 } }
 

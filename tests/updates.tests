@@ -6,9 +6,10 @@ import scoreboard_shadow {
 import ../board { Board }
 import ../driver { Driver }
 import ../simulation { Fault, FaultKind, SimulatedDriver }
+import ../support/fixtures { startup_calls }
 
-// The start, the replay's two calls, the release, and two calls for each of four regions.
-const setup_calls = 4 + 2 * 4
+// The startup, and two calls for each of four regions.
+const setup_calls = startup_calls + 2 * 4
 
 data Fields { home: Region, away: Region, shirt: Region, name: Region }
 
@@ -168,7 +169,7 @@ test "the crowd sees a substitution whole, and then hears it, wherever two fault
 }
 
 test "each update shortens a replay's queue, however many steps it has" {
-  fault = Fault { after_calls: 4 + 1 + 2 * 200, kind: :before_command }
+  fault = Fault { after_calls: startup_calls + 1 + 2 * 200, kind: :before_command }
   var shadow = Shadow(SimulatedDriver([fault]), pace: 2), updates = 0
   shadow.set_layout(Layout { rows: 64, columns: 64 })
   regions = List.filled_by(200, i => open_with(edit shadow, at(i / 8, i % 8 * 8, 8), :number(0)))
