@@ -1,8 +1,7 @@
 import sim
 import tasks
 import ./simulation { FaultKind }
-
-type Few = Int where 0 <= it <= 12
+import ./tests/helpers { Few, faults_from }
 
 // The claims only cover runs that return, so this looks for one that panics or never recovers.
 test "a run with faults comes to an end, on a board that was left in any state" (
@@ -12,8 +11,7 @@ test "a run with faults comes to an end, on a board that was left in any state" 
 ) {
   var start = Board()
   for command in leftovers { start.execute(command) }
-  faults =
-    gaps.map(((after_calls, kind, polls)) => Fault { after_calls, kind, loading_polls: polls })
+  faults = faults_from(gaps)
 
   // Only a board with too few cues left for the blasts stops it.
   if start.last_cue > Int.max_value() - blast_count(calls) {

@@ -1,6 +1,6 @@
-const layout = display.default_layout
+import ./tests/helpers { at }
 
-fn at(row: Int, column: Int, width: display.Width) -> Area { Area { row, column, width } }
+const layout = display.default_layout
 
 test "regions may touch, but not overlap or leave the layout" {
   var regions = Regions()

@@ -1,5 +1,6 @@
 import ./simulation { Fault, FaultKind, SimulatedDriver }
 import ./support/fixtures { Simulated, startup_calls }
+import ./tests/helpers { finish_recovery }
 
 // The startup, and the calls that new_match makes.
 const setup_calls = startup_calls + 5
@@ -18,10 +19,6 @@ fn new_match(faults: List<Fault>, pace: Pace = 2) -> (Simulated, Region, Region)
 // A fault that strikes the first call after new_match.
 fn first_fault(kind: FaultKind, loading_polls: Size = 0) -> Fault {
   Fault { after_calls: setup_calls, kind, loading_polls }
-}
-
-fn finish_recovery(edit shadow: Simulated) {
-  while not shadow.poll() {}
 }
 
 test "a healthy call is on the board when it returns" {
@@ -125,7 +122,7 @@ test "no blast is lost on a board that an earlier shadow has used" {
   var shadow = Shadow(SimulatedDriver(faults.list(), earlier.driver.board))
   shadow.sound_horn(:goal)
   finish_recovery(edit shadow)
-  expect shadow.driver.board.blasts == [:alarm, :goal]
+  expect shadow.poll() and shadow.driver.board.blasts == [:alarm, :goal]
 }
 
 test "the shadow keeps trying while every replacement dies on the last call of its replay" {

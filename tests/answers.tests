@@ -4,7 +4,7 @@ import scoreboard_shadow { Area, Brightness, Content, Label, Layout, Phase, Refu
 import ../driver { Crash, Driver, Startup }
 import ../simulation { DriverHandle, Fault, SimulatedDriver }
 import ../support/fixtures { startup_calls_without_holds }
-import ./updates { at, open_with, text }
+import ./helpers { at, open_with, text }
 
 // It keeps the brightness in tens, reports whole modules of eight rows, and gives texts back in
 // capitals.

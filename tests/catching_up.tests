@@ -55,7 +55,7 @@ test "an update asks a loading replacement once, and queues nothing until it's r
   expect shadow.queue_size() == 302
 }
 
-type Few = Int where 1 <= it <= 30
+type OneToThirty = Int where 1 <= it <= 30
 type SmallPace = Int where 2 <= it <= 9
 
 // The driver dies as it's asked for the alarm, and then the application only adds. Returns whether
@@ -75,8 +75,8 @@ fn sounds_the_alarm(
 }
 
 test "a driver that lives long enough for steady single calls does so for steady updates" (
-  regions: Few,
-  steps: Few,
+  regions: OneToThirty,
+  steps: OneToThirty,
   pace: SmallPace,
 ) {
   grid = Grid { regions, width: 8 }
@@ -98,7 +98,7 @@ type StepKinds = List<StepKind> where it.size <= 20
 
 test "an update gains at least as much on a replay as a single call for each step" (
   kinds: StepKinds,
-  owed_blasts: Few,
+  owed_blasts: OneToThirty,
   pace: SmallPace,
 ) {
   grid = Grid { regions: 20, width: 8 }

@@ -5,8 +5,7 @@ import ../board { Board, Picture }
 import ../driver { Driver }
 import ../simulation { Fault, FaultKind, SimulatedDriver }
 import ../support/fixtures { full_board, startup_calls, the_200, whole_board }
-import ./helpers { after_a_crash, numbers_on }
-import ./updates { at, finish_recovery, open_with, text }
+import ./helpers { after_a_crash, at, finish_recovery, next_page, numbers_on, open_with, text }
 
 // The startup, the layout, the brightness, and two calls for each of three regions.
 const setup_calls = startup_calls + 2 + 2 * 3
@@ -26,6 +25,7 @@ fn fresh_picture(top_line: Str = "") -> Picture {
   Picture { brightness: 100, layout: Layout { rows: 8, columns: 32 }, lines }
 }
 
+// older_driver.tests runs the next three with its driver too.
 pub fn clear_twice<D: Driver>(edit shadow: Shadow<D>, board_of: fn(D) -> Board) {
   home = set_up(edit shadow)
   for _ in 0..2 {
@@ -67,12 +67,6 @@ pub fn clear_during_replay<D: Driver>(take driver: D, pace: Pace, board_of: fn(D
     expect shadow.poll()
   }
 }
-
-pub const next_page: List<Step> = [
-  :clear,
-  :set_layout(Layout { rows: 1, columns: 8 }),
-  :open(at(0, 0, 3), :number(0)),
-]
 
 test "a clear leaves a new board, and so does a second one" {
   var shadow = Shadow(SimulatedDriver())

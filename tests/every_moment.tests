@@ -5,7 +5,7 @@ import ../board { Picture }
 import ../driver { Crash, Driver, Startup }
 import ../simulation { DriverHandle, Fault, FaultKind, SimulatedDriver }
 import ../support/fixtures { the_200 }
-import ./clearing { next_page }
+import ./helpers { next_page }
 
 type Watched {
   inner: SimulatedDriver,

@@ -7,6 +7,7 @@ import scoreboard_shadow {
 import ../board { Picture }
 import ../simulation { Fault, FaultKind, SimulatedDriver }
 import ../support/fixtures { Simulated, startup_calls }
+import ./helpers { Few, faults_from }
 import ./model { Answer, Call, Model }
 
 // It keeps every handle that it's given, even after closing the region.
@@ -220,12 +221,8 @@ test "every pair of faults around a clear is hidden" {
   expect_fault_pairs_hidden(three_matches, startup_calls + 10 + 5 + 8 + 1)
 }
 
-type Few = Int where 0 <= it <= 12
-
 test "any calls are answered alike" (calls: List<Call>, gaps: List<(Few, FaultKind, Few)>) {
-  faults =
-    gaps.map(((after_calls, kind, polls)) => Fault { after_calls, kind, loading_polls: polls })
-  _ = expect_faults_hidden(calls, faults, 2)
+  _ = expect_faults_hidden(calls, faults_from(gaps), 2)
 }
 
 fn random_step(edit rng: random.Rng, rows: Int, columns: Int) -> model.Step {

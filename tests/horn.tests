@@ -5,11 +5,12 @@ import ../board { Board }
 import ../driver { Crash, Driver, Startup }
 import ../support/fixtures { startup_calls_without_holds }
 
-type Few = Int where 0 <= it <= 6
+// It's small, so that most outages strike during a startup or one of the first blasts.
+type UpToSix = Int where 0 <= it <= 6
 
 // The driver crashes after some calls, and then a technician tests the alarm some number of times.
 // If the crash interrupts a blast, the board may have sounded it first.
-data Outage { after_calls: Few, alarms: Few, is_blast_sounded: Bool = false }
+data Outage { after_calls: UpToSix, alarms: UpToSix, is_blast_sounded: Bool = false }
 
 // It only passes on blasts, and ignores the other changes.
 type HornDriver {

@@ -8,10 +8,10 @@ import ../simulation { Fault, FaultKind, SimulatedDriver }
 import ../support/fixtures {
   Grid, Simulated, full_board, startup_calls, startup_calls_without_holds,
 }
+import ./helpers { Few }
 import ./older_driver { Older }
 
 type Many = Int where 0 <= it <= 300
-type Few = Int where 0 <= it <= 12
 type Faults = List<(Many, FaultKind, Few)> where it.size <= 3
 
 data LastMatch {

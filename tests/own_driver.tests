@@ -4,7 +4,7 @@ import scoreboard_shadow { Area, Brightness, Content, Layout, Refusal, Region, S
 import sim
 import tasks
 import ../driver { Crash, Driver, Startup }
-import ./updates { at, open_with }
+import ./helpers { at, open_with }
 
 // It lists its calls, crashes on the one at crash_at, and names a region by the call that opened
 // it. Its answers are fixed, so that a test can tell them from the record's.

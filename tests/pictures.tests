@@ -5,7 +5,7 @@ import ../board { Board }
 import ../driver { Driver, Startup }
 import ../simulation { DriverHandle, Fault, FaultKind, SimulatedDriver }
 import ../support/fixtures { Simulated, startup_calls }
-import ./updates { at, open_with }
+import ./helpers { at, open_with }
 
 // The startup, and two calls for each of forty regions.
 const setup_calls = startup_calls + 2 * 40

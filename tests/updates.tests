@@ -1,29 +1,18 @@
 // Makes updates on a board that shows two scores and a player.
 
-import scoreboard_shadow {
-  Area, Content, Label, Layout, Refusal, RefusedStep, Region, Shadow, Step, Updated,
-}
+import scoreboard_shadow { Layout, Refusal, RefusedStep, Region, Shadow, Step, Updated }
 import ../board { Board }
 import ../driver { Driver }
 import ../simulation { Fault, FaultKind, SimulatedDriver }
 import ../support/fixtures { startup_calls }
+import ./helpers { at, finish_recovery, open_with, text }
 
 // The startup, and two calls for each of four regions.
 const setup_calls = startup_calls + 2 * 4
 
 data Fields { home: Region, away: Region, shirt: Region, name: Region }
 
-pub fn at(row: Int, column: Int, width: Int) -> Area { Area { row, column, width } }
-
-pub fn text(words: Str) -> Content { :text(Label(words)) }
-
 fn line(board: Board, row: Int) -> Text { board.lines()[row].trim_end() }
-
-pub fn open_with<D: Driver>(edit shadow: Shadow<D>, area: Area, content: Content) -> Region {
-  region = shadow.open(area)
-  shadow.show(region, content)
-  region
-}
 
 fn set_up<D: Driver>(edit shadow: Shadow<D>) -> Fields {
   Fields {
@@ -34,11 +23,7 @@ fn set_up<D: Driver>(edit shadow: Shadow<D>) -> Fields {
   }
 }
 
-pub fn finish_recovery<D: Driver>(edit shadow: Shadow<D>) {
-  expect shadow.phase == :healthy or shadow.crash_count > 0
-  while shadow.phase != :healthy { _ = shadow.poll() }
-}
-
+// older_driver.tests runs the next three with its driver too.
 pub fn correct_a_goal<D: Driver>(edit shadow: Shadow<D>, board_of: fn(D) -> Board) {
   Fields { home, away, .. } = set_up(edit shadow)
   expect shadow.update([:add(home, -1), :add(away, 1), :sound_horn(:goal), :add(away, 1)])
