@@ -32,6 +32,24 @@ test "an update shortens the queue by the pace for each step, and an empty one c
   expect numbers_on(shadow.driver.board) == List.filled(200, 0) and shadow.driver.board.blasts == []
 }
 
+test "steady updates each shorten the queue by the pace for each step, until it's empty" {
+  var (shadow, regions) = after_a_crash(the_200, :before_command, 2)
+  expect not shadow.poll() and shadow.phase == :replaying
+
+  blasts = each(0, 50)
+  steps = List.filled(50, Step.add(regions[0], 1)) + List.filled(blasts, Step.sound_horn(:goal))
+  var updates = 0
+  while shadow.phase != :healthy {
+    queued = shadow.queue_size()
+    updates += 1
+    expect shadow.update(steps).totals.last() == 50 * updates
+    expect queued > 0 and shadow.queue_size() == max(queued - 2 * steps.size, 0)
+  }
+
+  expect numbers_on(shadow.driver.board) == [50 * updates] + List.filled(199, 0)
+  expect shadow.driver.board.blasts.size == blasts * updates
+}
+
 test "an update that starts the replacement gains the pace for each step" {
   var (shadow, regions) = after_a_crash(the_200, :before_command, 2)
   var steps = regions[..50].map(region => Step.add(region, 1))

@@ -152,23 +152,3 @@ test "the crowd sees a substitution whole, and then hears it, wherever two fault
   expect has_changed and shadow.driver.board.blasts == [:alarm]
   expect shadow.phase == :healthy and shadow.crash_count == 2
 }
-
-test "each update shortens a replay's queue, however many steps it has" {
-  fault = Fault { after_calls: startup_calls + 1 + 2 * 200, kind: :before_command }
-  var shadow = Shadow(SimulatedDriver([fault]), pace: 2), updates = 0
-  shadow.set_layout(Layout { rows: 64, columns: 64 })
-  regions = List.filled_by(200, i => open_with(edit shadow, at(i / 8, i % 8 * 8, 8), :number(0)))
-  expect not shadow.poll() and not shadow.poll() and shadow.phase == :replaying
-
-  blasts = each(0, 50)
-  steps = List.filled(50, Step.add(regions[0], 1)) + List.filled(blasts, Step.sound_horn(:goal))
-  while shadow.phase != :healthy {
-    queued = shadow.queue_size()
-    updates += 1
-    expect shadow.update(steps).totals.last() == 50 * updates
-    expect shadow.queue_size() < queued
-  }
-
-  expect line(shadow.driver.board, 0)[..8].trim() == "{50 * updates}"
-  expect shadow.driver.board.blasts.size == blasts * updates
-}
