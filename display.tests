@@ -11,7 +11,7 @@ test "a number is shown as it prints, if there's room" (number: Int, width: Widt
   expect shown(:number(number), width) == printed(number, width)
 }
 
-test "numbers at the edge of each width" {
+test "a number at the edge of any width is shown as it prints, if there's room" {
   width = each(1..=max_width)
   number = each(1, -1) * (10.pow(each(0..=18)) - each(0, 1))
   expect shown(:number(number), width) == printed(number, width)

@@ -176,7 +176,7 @@ test "a clear during a full board's replay is on the board when it returns" {
   clear_during_replay(driver, each(8, 2), simulated => simulated.board)
 }
 
-test "so is the next match's page, and the last match's goal is still heard" {
+test "a new page during a replay is up when its update returns, and an owed goal still sounds" {
   var (shadow, _) = after_a_crash(the_200, :wild_writes, 2)
   shadow.sound_horn(:goal)
   expect shadow.queue_size() == 401

@@ -221,7 +221,10 @@ test "every pair of faults around a clear is hidden" {
   expect_fault_pairs_hidden(three_matches, startup_calls + 10 + 5 + 8 + 1)
 }
 
-test "any calls are answered alike" (calls: List<Call>, gaps: List<(Few, FaultKind, Few)>) {
+test "any calls get the model's answers, with faults and without" (
+  calls: List<Call>,
+  gaps: List<(Few, FaultKind, Few)>,
+) {
   _ = expect_faults_hidden(calls, faults_from(gaps), 2)
 }
 
@@ -267,7 +270,10 @@ fn random_call(edit rng: random.Rng, rows: Int, columns: Int) -> Call {
   }
 }
 
-test "a long, busy match is answered alike" (seed: Int, board_number: BoardNumber) {
+test "a long, busy match gets the model's answers, with faults and without" (
+  seed: Int,
+  board_number: BoardNumber,
+) {
   set_time_limit(120s)
   var rng = random.new(seed)
   (rows, columns) = if rng.chance(0.5) { (2, 12) } else { (64, 64) }
@@ -284,7 +290,10 @@ fn random_clear(edit rng: random.Rng) -> Call {
   :update(steps)
 }
 
-test "a day of many matches is answered alike" (seed: Int, board_number: BoardNumber) {
+test "a day of many matches gets the model's answers, with faults and without" (
+  seed: Int,
+  board_number: BoardNumber,
+) {
   set_time_limit(120s)
   var rng = random.new(seed)
   calls = List.filled_by(400, _ => {

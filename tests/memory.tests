@@ -69,7 +69,7 @@ test "memory doesn't grow with the calls or the crashes" {
   expect open_regions == 7
 }
 
-test "nor does it grow with the clears" {
+test "memory doesn't grow with the clears" {
   (lifetime, loading_polls) = each((5, 0), (40, 3), (40, 1_000_000), (1_000_000, 0))
   open_regions = tasks.isolated(limits, f: () => {
     var shadow = Shadow(Forgetful { lifetime, loading_polls }, pace: 2)

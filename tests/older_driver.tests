@@ -40,7 +40,7 @@ pub Older is Driver {
 // The startup, and two calls for each of four regions.
 const setup_calls = startup_calls_without_holds + 2 * 4
 
-test "updates give the same answers and final boards, even if the driver crashes during them" {
+test "updates give the same answers and final boards through an older driver, even if it crashes" {
   crashes = each(0, 1)
   fault = Fault { after_calls: setup_calls + each(1, 2), kind: each(FaultKind.all) }
   fresh = Shadow(Older { inner: SimulatedDriver(List.filled(crashes, fault)) })
@@ -51,7 +51,7 @@ test "updates give the same answers and final boards, even if the driver crashes
   expect shadows.all(shadow => shadow.crash_count == crashes)
 }
 
-test "so do clears" {
+test "clears give the same answers and final boards through an older driver, even if it crashes" {
   // Their setup takes as many calls, and then a clear takes three closes and two settings.
   crashes = each(0, 1)
   fault = Fault { after_calls: setup_calls + each(0..5), kind: each(FaultKind.all) }
@@ -62,13 +62,13 @@ test "so do clears" {
   expect shadows.all(shadow => shadow.crash_count == crashes)
 }
 
-test "none of the last match's fields appear after a clear that cuts their replay short" {
+test "an older driver shows none of the last match after a clear that cuts its replay short" {
   fault = full_board.next_call_fault(:wild_writes, startup_calls_without_holds)
   driver = Older { inner: SimulatedDriver([fault]) }
   clearing.clear_during_replay(driver, each(8, 2), older => older.inner.board)
 }
 
-test "it can take over a board whose picture was left held" {
+test "an older driver can take over a board whose picture was left held" {
   var held = Board()
   held.hold_picture()
   var shadow = Shadow(Older { inner: SimulatedDriver([], held) })

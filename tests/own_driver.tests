@@ -202,7 +202,7 @@ test "a driver that refuses a valid call causes a panic, and isn't restarted for
   ) fails tasks.StopReport { .. }
 }
 
-test "so does a healthy driver that refuses one" {
+test "a healthy driver that refuses a valid call causes a panic" {
   var shadow = Shadow(Spy { refuses_opens: true })
   expect shadow.poll()
   sim.allow_panics(1)

@@ -102,7 +102,7 @@ test "a refused update changes nothing, not even the handles that later opens gi
   turn_the_page(edit shadow, simulated => simulated.board)
 }
 
-test "a refusal says which step was the first, and why" {
+test "a refused update says which step was the first to be refused, and why" {
   var shadow = Shadow(SimulatedDriver())
   shrink_the_layout(edit shadow, simulated => simulated.board)
   expect "{RefusedStep { index: 1, reason: :unknown_region }}"
