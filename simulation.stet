@@ -210,7 +210,9 @@ fn SimulatedDriver.crash_during<T, E>(edit self, work: fn(edit Board) -> T fails
 }
 
 // Spoils everything that can be set. It doesn't sound the horn, which no recovery could undo.
-// Inlining this makes its caller too large to be copied into each of the driver's calls.
+//
+// It's inlined on purpose, to make `crash_during` so large that the compiler leaves it out of line.
+// That keeps the code for a crash out of each of the driver's calls.
 inline fn SimulatedDriver.scribble(edit self) {
   claim @board.last_cue == old @board.last_cue and @board.blasts == old @board.blasts
 

@@ -1,4 +1,5 @@
-// The board as it was before it was tuned. It draws each write as it comes.
+// A plain version of board.stet, for tuned.tests to compare it with. It draws each write as it
+// comes.
 
 import ../../board { Command }
 import ../../display { Brightness, Layout, Row, Tone }

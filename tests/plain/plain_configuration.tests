@@ -1,4 +1,5 @@
-// A configuration as it was before it was tuned.
+// A plain version of the shadow's record and regions.stet, which the plain shadow and the plain
+// driver each keep.
 
 import ../../display { Area, Brightness, Content, Layout, Refusal }
 

@@ -1,4 +1,6 @@
-// The shadow as it was before it was tuned. It replays the record through its one queue.
+// A plain version of the shadow, for tuned.tests to compare it with. It replays the record through
+// its one queue. A change to what the shadow does has to be made here too, and the two share no
+// logic, so that one slip can't change both.
 
 import scoreboard_shadow { Pace, Phase, RefusedStep }
 import ./plain_configuration { Configuration, Region }

@@ -1,4 +1,5 @@
-// The simulated driver as it was before it was tuned. It writes each change to the board's panels.
+// A plain version of simulation.stet's driver, for tuned.tests to compare it with. It writes each
+// change to the board's panels.
 
 import ../../simulation { Fault }
 import ./plain_board { Board }
