@@ -342,7 +342,7 @@ pub spec fn Regions.after_clear(self) -> Regions {
   next
 }
 
-pub spec fn Region.board_number(self) -> Int { @serial % max_boards }
+internal spec fn Region.board_number(self) -> Int { @serial % max_boards }
 
 pub spec fn Regions.is_inside(self, layout: Layout) -> Bool {
   every slot in @slots { not slot.is_open() or layout.contains(slot.area()) }
